@@ -1,0 +1,20 @@
+# Notes
+
+## Open questions about the spec
+- **Should a payment be matched with the parcel of its own order?** The spec says that a firing takes
+  the oldest message of each mailbox, so messages are never matched by what they hold. A caller that
+  needs that keeps one `Joins` for each order.
+- **What does a reaction that names a mailbox twice mean?** It could want one message or two, and the
+  spec only speaks of "the oldest message from every mailbox it names". It's refused, so either
+  meaning can be added later without changing a program that works today.
+- **Can reactions be added or removed later?** The spec has them declared, so they're fixed when the
+  `Joins` is made.
+
+## Rules that must always hold
+1. No message is lost or used twice. Each one that was sent is still waiting, or was consumed by
+   exactly one firing.
+2. A firing takes the oldest message of every mailbox that its reaction names, and nothing else.
+3. When a call returns, no reaction that could fire is left waiting.
+4. A message only ever waits in, or is taken from, its own mailbox.
+5. When several reactions could fire, the one that was declared first does, so runs repeat exactly.
+6. A send examines only the reactions that name its mailbox.
