@@ -61,3 +61,11 @@ pub fn Joins.waiting<Label: Copy + Owned, M: Message + Copy>(self, mailbox: M.Ma
   queue = @queues.get(mailbox) else return []
   queue.map(message => message)
 }
+
+// Ends the mailboxes, and returns the messages that no firing consumed, even if they can't be
+// copied. They're grouped by mailbox, and each mailbox's oldest comes first.
+pub fn Joins.into_waiting(take self) -> List<M> {
+  var messages = List<M>()
+  for _, queue in take @queues { messages.append(queue.into_list()) }
+  messages
+}

@@ -54,6 +54,11 @@ fn expect_agreement(reactions: [List<Slot>], sends: [Slot]) {
       expect joins.waiting(slot) == waiting and joins.waiting_count(slot) == waiting.size
     }
   }
+
+  leftovers = joins.into_waiting()
+  expect leftovers.chunks_by(letter => letter.to).size == Slot.all.count(slot => model.has(slot))
+  expect leftovers.sorted_by(letter => Int(letter.to))
+    == model.letters.sorted_by(letter => Int(letter.to))
 }
 
 // A reaction's first mailbox, and some others that may repeat it or each other.
