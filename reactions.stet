@@ -23,16 +23,28 @@ pub type ReactionTable<Label: Owned, Mailbox: Key + Copy + Owned> {
   pub readonly declared: List<Reaction<Label, Mailbox>>,
   positions: Map<Mailbox, List<Int>>,
 }
+  claim every reaction in @declared { is_well_formed(reaction.mailboxes) }
+  claim every mailbox: Mailbox {
+    lists_those_naming(positions_of(@positions, mailbox), @declared, mailbox)
+  }
 
 // Fails on the first reaction that names no mailbox, or names one twice.
 pub fn ReactionTable.new(
   take declared: List<Reaction<Label, Mailbox>>,
 ) -> ReactionTable<Label, Mailbox> fails BadReaction {
+  claim succeeds == every reaction in old declared { is_well_formed(reaction.mailboxes) }
+  claim if succeeds { identical(result.declared, old declared) }
+
   var positions = Map<Mailbox, List<Int>>()
   for at, reaction in declared {
+    invariant every earlier in 0..at { is_well_formed(declared[earlier].mailboxes) }
+    invariant every mailbox: Mailbox {
+      lists_those_naming(positions_of(positions, mailbox), declared[..at], mailbox)
+    }
+
     if reaction.mailboxes.is_empty() { fail :names_no_mailbox(at) }
     if has_repeat(reaction.mailboxes) { fail :repeats_a_mailbox(at) }
-    for mailbox in reaction.mailboxes { positions.get_or_insert(mailbox, []).push(at) }
+    add_position(edit positions, reaction.mailboxes, at)
   }
 
   ReactionTable { declared, positions }
@@ -40,14 +52,79 @@ pub fn ReactionTable.new(
 
 // Returns the positions in `declared` of the reactions that name a mailbox, in order.
 pub fn ReactionTable.naming(self, mailbox: Mailbox) -> [Int] {
+  claim lists_those_naming(result, @declared, mailbox)
+
   if @positions.get(mailbox) is some(positions) { positions } else { [] }
 }
 
+fn add_position<Mailbox: Key + Copy + Owned>(
+  edit positions: Map<Mailbox, List<Int>>,
+  mailboxes: [Mailbox],
+  at: Int,
+) {
+  proved require are_distinct(mailboxes)
+  claim every mailbox: Mailbox {
+    positions_of(positions, mailbox)
+      == positions_of(old positions, mailbox) + if mailboxes.has(mailbox) { [at] } else { [] }
+  }
+
+  for done, named in mailboxes {
+    invariant every mailbox: Mailbox {
+      positions_of(positions, mailbox)
+        == positions_of(old positions, mailbox)
+          + if mailboxes[..done].has(mailbox) { [at] } else { [] }
+    }
+
+    positions.get_or_insert(named, []).push(at)
+  }
+}
+
 fn has_repeat<Mailbox: Key + Copy + Owned>(mailboxes: [Mailbox]) -> Bool {
+  claim result == not are_distinct(mailboxes)
+
   var seen = Set<Mailbox>()
-  for mailbox in mailboxes {
+  for done, mailbox in mailboxes {
+    invariant are_distinct(mailboxes[..done])
+    invariant every other: Mailbox { seen.has(other) == mailboxes[..done].has(other) }
+
     if not seen.add(mailbox) { return true }
   }
 
   false
+}
+
+// The claims above are written in terms of these definitions, which are never compiled.
+
+pub spec fn is_well_formed<Mailbox: Key>(mailboxes: [Mailbox]) -> Bool {
+  mailboxes.size > 0 and are_distinct(mailboxes)
+}
+
+pub spec fn are_distinct<Mailbox: Key>(mailboxes: [Mailbox]) -> Bool {
+  every i in 0..mailboxes.size {
+    every j in 0..i { mailboxes[i] != mailboxes[j] }
+  }
+}
+
+// Whether `positions` has every reaction that names the mailbox and no other, earliest first.
+spec fn lists_those_naming<Label: Owned, Mailbox: Key + Owned>(
+  positions: [Int],
+  declared: [Reaction<Label, Mailbox>],
+  mailbox: Mailbox,
+) -> Bool {
+  (every at in positions {
+    0 <= at < declared.size and declared[at].mailboxes.has(mailbox)
+  })
+    and (every at, reaction in declared {
+      if reaction.mailboxes.has(mailbox) { positions.has(at) }
+    })
+    and every i in 0..positions.size {
+      every j in 0..i { positions[j] < positions[i] }
+    }
+}
+
+spec fn positions_of<Mailbox: Key + Owned>(
+  positions: Map<Mailbox, List<Int>>,
+  mailbox: Mailbox,
+) -> [Int] {
+  if positions.get(mailbox) is some(found) { found } else { [] }
 }
