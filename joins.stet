@@ -6,7 +6,9 @@
 
 pub module
 
-import ./reactions { ReactionTable }
+must only panic explicitly
+
+import ./reactions { ReactionTable, are_distinct, is_well_formed }
 
 // A message says which mailbox it belongs in, so a sender can't put it in the wrong one. `Mailbox`
 // is usually a variant with a case for each of the message's cases.
@@ -25,39 +27,147 @@ pub type Joins<Label: Copy + Owned, M: Message> {
   reactions: ReactionTable<Label, M.Mailbox>,
   queues: Map<M.Mailbox, Deque<M>>,
 }
+  // No reaction that could fire is left waiting.
+  claim every reaction in @reactions.declared {
+    any mailbox in reaction.mailboxes { queued(@queues, mailbox).size == 0 }
+  }
+
+  // Every message is in its own mailbox.
+  claim every mailbox: M.Mailbox {
+    every message in queued(@queues, mailbox) { message.mailbox() == mailbox }
+  }
 
 // Starts with every mailbox empty. Where reactions compete, the earliest in this list wins.
 pub fn Joins.new(take declared: List<Reaction<Label, M.Mailbox>>) -> Joins<Label, M>
     fails BadReaction {
+  claim succeeds == every reaction in old declared { is_well_formed(reaction.mailboxes) }
+  claim if succeeds { identical(result.declared(), old declared) }
+  claim if succeeds {
+    every mailbox: M.Mailbox { result.messages_in(mailbox).size == 0 }
+  }
+
   Joins { reactions: ReactionTable.new(declared), queues: Map() }
 }
 
 // Puts a message in its mailbox. If that lets a reaction fire, this takes the oldest message from
 // each of the reaction's mailboxes and returns them. The caller then has the only copy.
 pub fn Joins.send(edit self, take message: M) -> Firing<Label, M>? {
+  spec start = old self
+  spec sent = old message
+  spec winner = start.winner(sent)
+  spec named = if winner is some(at) { start.declared()[at].mailboxes[..] } else { [] }
+
+  claim identical(@declared(), start.declared())
+
+  // It fires if any reaction can, and the earliest of those wins.
+  claim (result is none) == (winner is none)
+  claim if result is some(firing) and winner is some(at) {
+    identical(firing.label, start.declared()[at].label)
+  }
+
+  // The firing has the oldest message of each mailbox that the winner names, and the rest stay.
+  claim if result is some(firing) {
+    firing.messages.size == named.size and every i, mailbox in named {
+      identical([firing.messages[i]] + @messages_in(mailbox), start.messages_with(sent, mailbox))
+    }
+  }
+
+  // No other mailbox loses anything.
+  claim every mailbox: M.Mailbox {
+    named.has(mailbox) or identical(@messages_in(mailbox), start.messages_with(sent, mailbox))
+  }
+
   mailbox = message.mailbox()
   edit queue = @queues.get_or_insert(mailbox, Deque())
   queue.push_back(message)
+  prove every each: M.Mailbox {
+    identical(queued(@queues, each), start.messages_with(sent, each))
+  }
 
   // No reaction could fire before this call, so one can now only if this mailbox was empty. Firing
   // empties it again, which is why a send never fires two.
   if queue.size > 1 { return none }
-  for at in @reactions.naming(mailbox) {
-    reaction = @reactions.declared[at]
-    if reaction.mailboxes.all(named => @waiting_count(named) > 0) {
-      messages =
-        reaction.mailboxes.map(named => @queues[named].pop_front() else panic("it has a message"))
-      return Firing { label: reaction.label, messages }
-    }
+  at = try first_ready(@reactions, @queues, mailbox)
+  prove winner == at
+  reaction = @reactions.declared[at]
+  Firing { label: reaction.label, messages: take_oldest(edit @queues, reaction.mailboxes) }
+}
+
+// Returns the position of the earliest reaction that names the mailbox just filled, and can fire.
+fn first_ready<Label: Owned, M: Message>(
+  table: ReactionTable<Label, M.Mailbox>,
+  queues: Map<M.Mailbox, Deque<M>>,
+  filled: M.Mailbox,
+) -> Int? {
+  proved require queued(queues, filled).size > 0
+  claim result == table.declared.find_where(
+    reaction => reaction.mailboxes.has(filled) and have_messages(queues, reaction.mailboxes)
+  )
+
+  for at in table.naming(filled) {
+    if is_ready(queues, table.declared[at].mailboxes, filled) { return at }
   }
 
   none
 }
 
-pub fn Joins.waiting_count(self, mailbox: M.Mailbox) -> Size { @queues.get(mailbox)?.size else 0 }
+fn is_ready<M: Message>(
+  queues: Map<M.Mailbox, Deque<M>>,
+  mailboxes: [M.Mailbox],
+  filled: M.Mailbox,
+) -> Bool {
+  // A send examines only the reactions that name its mailbox.
+  proved require mailboxes.has(filled)
+  proved require queued(queues, filled).size > 0
+  claim result == have_messages(queues, mailboxes)
+
+  mailboxes.all(
+    mailbox => mailbox == filled or (queues.get(mailbox) is some(queue) and not queue.is_empty())
+  )
+}
+
+fn take_oldest<M: Message>(
+  edit queues: Map<M.Mailbox, Deque<M>>,
+  mailboxes: [M.Mailbox],
+) -> List<M> {
+  proved require are_distinct(mailboxes) and have_messages(queues, mailboxes)
+  claim result.size == mailboxes.size
+  claim every i, mailbox in mailboxes {
+    identical([result[i]] + queued(queues, mailbox), queued(old queues, mailbox))
+  }
+
+  claim every mailbox: M.Mailbox {
+    mailboxes.has(mailbox) or identical(queued(queues, mailbox), queued(old queues, mailbox))
+  }
+
+  var messages = List<M>()
+  for done, named in mailboxes {
+    invariant messages.size == done
+    invariant every i in 0..done {
+      identical([messages[i]] + queued(queues, mailboxes[i]), queued(old queues, mailboxes[i]))
+    }
+
+    invariant every mailbox: M.Mailbox {
+      mailboxes[..done].has(mailbox)
+        or identical(queued(queues, mailbox), queued(old queues, mailbox))
+    }
+
+    messages.push(queues[named].pop_front() else panic("a ready reaction's mailbox has a message"))
+  }
+
+  messages
+}
+
+pub fn Joins.waiting_count(self, mailbox: M.Mailbox) -> Size {
+  claim result == @messages_in(mailbox).size
+
+  @queues.get(mailbox)?.size else 0
+}
 
 // Returns copies of the messages that are waiting in a mailbox, oldest first.
 pub fn Joins.waiting<Label: Copy + Owned, M: Message + Copy>(self, mailbox: M.Mailbox) -> List<M> {
+  claim identical(result, @messages_in(mailbox))
+
   queue = @queues.get(mailbox) else return []
   queue.map(message => message)
 }
@@ -68,4 +178,34 @@ pub fn Joins.into_waiting(take self) -> List<M> {
   var messages = List<M>()
   for _, queue in take @queues { messages.append(queue.into_list()) }
   messages
+}
+
+// The claims above are written in terms of these definitions, which are never compiled.
+
+pub spec fn Joins.declared(self) -> [Reaction<Label, M.Mailbox>] { @reactions.declared }
+
+// The messages that are waiting in a mailbox, oldest first.
+pub spec fn Joins.messages_in(self, mailbox: M.Mailbox) -> [M] { queued(@queues, mailbox) }
+
+// The same, once a message has arrived and before anything fires.
+pub spec fn Joins.messages_with(self, sent: M, mailbox: M.Mailbox) -> [M] {
+  if sent.mailbox() == mailbox { @messages_in(mailbox) + [sent] } else { @messages_in(mailbox) }
+}
+
+// The position of the earliest reaction that can fire once a message has arrived.
+pub spec fn Joins.winner(self, sent: M) -> Int? {
+  @declared().find_where(reaction => every mailbox in reaction.mailboxes {
+    @messages_with(sent, mailbox).size > 0
+  })
+}
+
+spec fn have_messages<M: Message>(
+  queues: Map<M.Mailbox, Deque<M>>,
+  mailboxes: [M.Mailbox],
+) -> Bool {
+  every mailbox in mailboxes { queued(queues, mailbox).size > 0 }
+}
+
+spec fn queued<M: Message>(queues: Map<M.Mailbox, Deque<M>>, mailbox: M.Mailbox) -> [M] {
+  if queues.get(mailbox) is some(queue) { queue.items() } else { [] }
 }
