@@ -72,6 +72,11 @@ pub fn Joins.send(edit self, take message: M) -> Firing<Label, M>? {
     }
   }
 
+  // So the caller knows which case it will find at each position.
+  claim if result is some(firing) {
+    every i, mailbox in named { firing.messages[i].mailbox() == mailbox }
+  }
+
   // No other mailbox loses anything.
   claim every mailbox: M.Mailbox {
     named.has(mailbox) or identical(@messages_in(mailbox), start.messages_with(sent, mailbox))

@@ -1,0 +1,76 @@
+// Laws about a whole run. They don't mention reactions or the tie rule, only the harm that must
+// never happen. This file has no "pub module" line, so the package's users can't import it.
+import ./joins { Joins, Message }
+import ./reactions { are_distinct }
+
+// Sends any messages, and returns all that the firings consumed.
+pub fn send_all<Label: Copy + Owned, M: Message + Copy>(
+  edit joins: Joins<Label, M>,
+  sent: [M],
+) -> List<M> {
+  // No message is lost, made up, used twice or overtaken. For each mailbox, what was consumed and
+  // then what's still waiting is exactly what was put in, in the same order.
+  claim every mailbox: M.Mailbox {
+    identical(
+      addressed_to(result, mailbox) + joins.messages_in(mailbox),
+      (old joins).messages_in(mailbox) + addressed_to(sent, mailbox),
+    )
+  }
+
+  var consumed = List<M>()
+  for done, message in sent {
+    invariant every mailbox: M.Mailbox {
+      identical(
+        addressed_to(consumed, mailbox) + joins.messages_in(mailbox),
+        (old joins).messages_in(mailbox) + addressed_to(sent[..done], mailbox),
+      )
+    }
+
+    consumed.append(send_one(edit joins, message))
+  }
+
+  consumed
+}
+
+fn send_one<Label: Copy + Owned, M: Message + Copy>(
+  edit joins: Joins<Label, M>,
+  message: M,
+) -> List<M> {
+  claim every mailbox: M.Mailbox {
+    identical(
+      addressed_to(result, mailbox) + joins.messages_in(mailbox),
+      (old joins).messages_in(mailbox) + addressed_to([message], mailbox),
+    )
+  }
+
+  spec start = joins
+  firing = joins.send(message) else return []
+  spec named = start.declared()[start.winner(message) else 0].mailboxes
+  prove every mailbox: M.Mailbox {
+    identical(
+      addressed_to(firing.messages, mailbox) + joins.messages_in(mailbox),
+      start.messages_with(message, mailbox),
+    )
+  } by {
+    one_from_each(firing.messages, named, mailbox)
+  }
+
+  firing.messages
+}
+
+proof fn one_from_each<M: Message>(messages: [M], named: [M.Mailbox], mailbox: M.Mailbox) {
+  require are_distinct(named), messages.size == named.size
+  require every i in 0..named.size { messages[i].mailbox() == named[i] }
+  claim named.has(mailbox) or addressed_to(messages, mailbox).size == 0
+  claim every i in 0..named.size {
+    if named[i] == mailbox { identical(addressed_to(messages, mailbox), [messages[i]]) }
+  }
+
+  if named.size > 0 {
+    one_from_each(messages[..named.size - 1], named[..named.size - 1], mailbox)
+  }
+}
+
+spec fn addressed_to<M: Message>(messages: [M], mailbox: M.Mailbox) -> [M] {
+  messages.filter(message => message.mailbox() == mailbox)
+}
