@@ -1,0 +1,69 @@
+// Runs the package at sizes that the other tests don't reach, and prints how long each case takes.
+import joins { Joins, Message, Reaction }
+
+// Each case takes about a second at most. A send that went through every reaction, or a firing that
+// shifted a whole queue, would take many minutes.
+const time_limit = 30s
+
+data Letter { to: Int, serial: Int }
+
+Letter is Message {
+  fn mailbox(self) -> Int { @to }
+}
+
+type Post = Joins<Int, Letter>
+
+fn pair(first: Int) -> Reaction<Int, Int> {
+  Reaction { label: first, mailboxes: [first, first + 1] }
+}
+
+fn must_queue(edit post: Post, letter: Letter) {
+  if post.send(letter) is not none { panic("{letter} fired a reaction too soon") }
+}
+
+fn must_fire(edit post: Post, letter: Letter, expected: [Letter]) {
+  firing = post.send(letter) else panic("{letter} fired nothing")
+  if firing.messages != expected { panic("{letter} consumed the wrong messages") }
+}
+
+fn deep_queue() {
+  var post = Post.new([pair(0)])
+  for serial in 0..2_000_000 { must_queue(edit post, Letter { to: 0, serial }) }
+  for serial in 0..2_000_000 {
+    last = Letter { to: 1, serial }
+    must_fire(edit post, last, [Letter { to: 0, serial }, last])
+  }
+}
+
+fn many_reactions() {
+  var post = Post.new(List.filled_by(200_000, n => pair(2 * n)))
+  for serial in 0..2_000_000 {
+    first = Letter { to: 2 * (serial % 200_000), serial }
+    last = Letter { to: first.to + 1, serial }
+    must_queue(edit post, first)
+    must_fire(edit post, last, [first, last])
+  }
+}
+
+// Filling the mailboxes in the order they're named is the worst case, as each send looks at all of
+// the earlier ones.
+fn wide_reaction() {
+  letters = List.filled_by(5_000, n => Letter { to: n, serial: n })
+  var post = Post.new([Reaction { label: 0, mailboxes: letters.map(letter => letter.to) }])
+  for letter in letters[..4_999] { must_queue(edit post, letter) }
+  must_fire(edit post, letters[4_999], letters)
+}
+
+fn timed<E>(name: Str, run: fn() fails E) fails E {
+  start = Clock.monotonic()
+  run()
+  took = Clock.monotonic() - start
+  Console.print("{name}: {took.ms()} ms")
+  if took > time_limit { panic("that took more than {time_limit}") }
+}
+
+fn main() {
+  timed("4 million sends, with 2 million waiting at once", deep_queue)
+  timed("4 million sends, among 200,000 reactions", many_reactions)
+  timed("one reaction on 5,000 mailboxes", wide_reaction)
+}
