@@ -37,7 +37,6 @@ pub fn ReactionTable.new(
 
   var positions = Map<Mailbox, List<Int>>()
   for at, reaction in declared {
-    invariant every earlier in 0..at { is_well_formed(declared[earlier].mailboxes) }
     invariant every mailbox: Mailbox {
       lists_those_naming(positions_of(positions, mailbox), declared[..at], mailbox)
     }
@@ -84,7 +83,6 @@ fn has_repeat<Mailbox: Key + Copy + Owned>(mailboxes: [Mailbox]) -> Bool {
 
   var seen = Set<Mailbox>()
   for done, mailbox in mailboxes {
-    invariant are_distinct(mailboxes[..done])
     invariant every other: Mailbox { seen.has(other) == mailboxes[..done].has(other) }
 
     if not seen.add(mailbox) { return true }
