@@ -18,3 +18,12 @@
 4. A message only ever waits in, or is taken from, its own mailbox.
 5. When several reactions could fire, the one that was declared first does, so runs repeat exactly.
 6. A send examines only the reactions that name its mailbox.
+
+## Other rules that a user would notice
+- Every value of the mailbox type is a mailbox, so a send is never refused. A message whose mailbox
+  no reaction names waits until `into_waiting` returns it.
+- A mailbox has no limit on its size.
+- Two reactions may have the same label, or the same mailboxes. One that can never fire, because an
+  earlier one always wins, isn't refused.
+- If several reactions are bad, `new` reports the first, by its index from 0.
+- `into_waiting` groups the messages by mailbox, with each mailbox's oldest first.

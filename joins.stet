@@ -1,7 +1,7 @@
 // Join patterns: typed mailboxes, with reactions that fire once a message is waiting in every
 // mailbox that they name.
 //
-// Nothing here runs your code, waits or starts a task. A send returns the firing that it caused, if
+// Nothing here waits, starts a task or runs a handler. A send returns the firing that it caused, if
 // any, and you act on that.
 
 pub module
