@@ -1,8 +1,10 @@
 // Runs the package at sizes that the other tests don't reach, and prints how long each case takes.
 import joins { Joins, Message, Reaction }
+import tasks
 
 // Each case takes about a second at most. A send that went through every reaction, or a firing that
-// shifted a whole queue, would take many minutes.
+// shifted a whole queue, would take many minutes, so a case is stopped once it has used this much
+// CPU time.
 const time_limit = 30s
 
 data Letter { to: Int, serial: Int }
@@ -54,12 +56,10 @@ fn wide_reaction() {
   must_fire(edit post, letters[4_999], letters)
 }
 
-fn timed<E>(name: Str, run: fn() fails E) fails E {
+fn timed<E: Copy>(name: Str, run: concurrent fn() fails E) fails E | tasks.StopReport {
   start = Clock.monotonic()
-  run()
-  took = Clock.monotonic() - start
-  Console.print("{name}: {took.ms()} ms")
-  if took > time_limit { panic("that took more than {time_limit}") }
+  tasks.isolated(limits: tasks.Limits { cpu: :total(time_limit) }, run)
+  Console.print("{name}: {(Clock.monotonic() - start).ms()} ms")
 }
 
 fn main() {
