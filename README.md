@@ -68,8 +68,12 @@ The proofs are checked for the demo's types, and for stand-ins of which only the
   you that this method gives each case its own mailbox.
 - The index that a send goes through lists just the reactions that name its mailbox, and no other
   reaction is tested for being ready.
+- A send takes at most three steps for each mailbox of each reaction that names its own, however
+  many other reactions and waiting messages there are (proved.stet). A step is about one pass of a
+  loop. That's proved with numbers as the mailboxes and labels, since long texts take more steps,
+  and it leaves out the occasional growth of a queue or a map.
 - `new` refuses a list exactly when one of its reactions names no mailbox, or names one twice.
 - `waiting` and `waiting_count` report just what's waiting.
 
-`into_waiting`, which bad reaction a failure reports, sharing among tasks and the cost of a send are
-only tested. The tests also compare the package with a slow model (tests/model.tests).
+`into_waiting`, which bad reaction a failure reports, sharing among tasks and the time that a send
+takes are only tested. The tests also compare the package with a slow model (tests/model.tests).

@@ -8,7 +8,8 @@ pub module
 
 must only panic explicitly
 
-import ./reactions { ReactionTable, are_distinct, is_well_formed }
+import cost
+import ./reactions { ReactionTable, are_distinct, is_well_formed, total_width }
 
 // A message says which mailbox it belongs in, so a sender can't put it in the wrong one. `Mailbox`
 // is usually a variant with a case for each of the message's cases.
@@ -109,7 +110,15 @@ fn first_ready<Label: Owned, M: Message>(
     reaction => reaction.mailboxes.has(filled) and have_messages(queues, reaction.mailboxes)
   )
 
-  for at in table.naming(filled) {
+  // Reactions that don't name the mailbox cost nothing. This counts on a mailbox being small, as a
+  // number or a case is, since a long text takes more steps to look up. So `send` doesn't offer it
+  // to callers, and proved.stet has the claim about a whole send.
+  claim cost.steps() <= 2 * total_width(table.declared, filled)
+
+  for done, at in table.naming(filled) {
+    invariant cost.steps()
+      <= 2 * table.naming(filled)[..done].sum(each => table.declared[each].mailboxes.size)
+
     if is_ready(queues, table.declared[at].mailboxes, filled) { return at }
   }
 

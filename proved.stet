@@ -1,7 +1,8 @@
 // Laws about a whole run. They don't mention reactions or the tie rule, only the harm that must
 // never happen. This file has no "pub module" line, so the package's users can't import it.
+import cost
 import ./joins { Joins, Message }
-import ./reactions { are_distinct }
+import ./reactions { are_distinct, total_width }
 
 // Sends any messages, and returns all that the firings consumed.
 pub fn send_all<Label: Copy + Owned, M: Message + Copy>(
@@ -73,4 +74,20 @@ proof fn one_from_each<M: Message>(messages: [M], named: [M.Mailbox], mailbox: M
 
 spec fn addressed_to<M: Message>(messages: [M], mailbox: M.Mailbox) -> [M] {
   messages.filter(message => message.mailbox() == mailbox)
+}
+
+// Steps can only be counted for known types, since looking up a mailbox or copying a label takes
+// more of them if it's large.
+pub data Letter { to: Int, serial: Int }
+
+Letter is Message {
+  fn mailbox(self) -> Int { @to }
+}
+
+pub fn send_letter(edit joins: Joins<Int, Letter>, letter: Letter) {
+  // A send examines only the reactions that name its mailbox. Its work doesn't grow with the other
+  // reactions, or with the messages that are waiting.
+  claim cost.steps() <= 3 * total_width((old joins).declared(), letter.to)
+
+  _ = joins.send(letter)
 }
