@@ -189,8 +189,28 @@ pub fn Joins.waiting<Label: Copy + Owned, M: Message + Copy>(self, mailbox: M.Ma
 // Ends the mailboxes, and returns the messages that no firing consumed, even if they can't be
 // copied. They're grouped by mailbox, and each mailbox's oldest comes first.
 pub fn Joins.into_waiting(take self) -> List<M> {
+  // Each mailbox's messages all come back, once each and in order, and there are no others.
+  claim every mailbox: M.Mailbox {
+    identical(addressed_to(result, mailbox), (old self).messages_in(mailbox))
+  }
+
+  claim are_grouped(result)
+
+  spec queues = @queues
+  spec var done = 0
   var messages = List<M>()
-  for _, queue in take @queues { messages.append(queue.into_list()) }
+  for _, queue in take @queues {
+    invariant every each: M.Mailbox {
+      identical(
+        addressed_to(messages, each),
+        if queues.position(each) is some(at) and at < done { queued(queues, each) } else { [] },
+      )
+    }
+
+    messages.append(queue.into_list())
+    spec done += 1
+  }
+
   messages
 }
 
@@ -211,6 +231,22 @@ pub spec fn Joins.winner(self, sent: M) -> Int? {
   @declared().find_where(reaction => every mailbox in reaction.mailboxes {
     @messages_with(sent, mailbox).size > 0
   })
+}
+
+// The messages of a list that belong in a mailbox, in the same order.
+pub spec fn addressed_to<M: Message>(messages: [M], mailbox: M.Mailbox) -> [M] {
+  messages.filter(message => message.mailbox() == mailbox)
+}
+
+// Whether each mailbox's messages are all next to each other.
+pub spec fn are_grouped<M: Message>(messages: [M]) -> Bool {
+  every last in 0..messages.size {
+    every first in 0..last {
+      if messages[first].mailbox() == messages[last].mailbox() {
+        every between in first..last { messages[between].mailbox() == messages[last].mailbox() }
+      }
+    }
+  }
 }
 
 spec fn have_messages<M: Message>(

@@ -1,7 +1,7 @@
 // Laws about a whole run. They don't mention reactions or the tie rule, only the harm that must
 // never happen. This file has no "pub module" line, so the package's users can't import it.
 import cost
-import ./joins { Joins, Message }
+import ./joins { Joins, Message, addressed_to }
 import ./reactions { are_distinct, total_width }
 
 // Sends any messages, and returns all that the firings consumed.
@@ -70,10 +70,6 @@ proof fn one_from_each<M: Message>(messages: [M], named: [M.Mailbox], mailbox: M
   if named.size > 0 {
     one_from_each(messages[..named.size - 1], named[..named.size - 1], mailbox)
   }
-}
-
-spec fn addressed_to<M: Message>(messages: [M], mailbox: M.Mailbox) -> [M] {
-  messages.filter(message => message.mailbox() == mailbox)
 }
 
 // Steps can only be counted for known types, since looking up a mailbox or copying a label takes
