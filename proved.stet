@@ -1,29 +1,50 @@
 // Laws about a whole run. They don't mention reactions or the tie rule, only the harm that must
 // never happen. This file has no "pub module" line, so the package's users can't import it.
 import cost
-import ./joins { Joins, Message, addressed_to }
-import ./reactions { are_distinct, total_width }
+import ./joins { BadReaction, Joins, Message, Reaction, addressed_to }
+import ./reactions { are_distinct, is_well_formed, total_width }
+
+// Makes a Joins, sends it any messages and ends it. Returns what the firings consumed, followed by
+// what was left. The messages needn't be of a type that can be copied.
+pub fn run_to_the_end<Label: Copy + Owned, M: Message>(
+  take declared: List<Reaction<Label, M.Mailbox>>,
+  take sent: List<M>,
+) -> List<M> fails BadReaction {
+  claim succeeds == every reaction in old declared { is_well_formed(reaction.mailboxes) }
+
+  // Every message comes back exactly once, and none ahead of an older one from its mailbox.
+  claim if succeeds {
+    every mailbox: M.Mailbox {
+      identical(addressed_to(result, mailbox), addressed_to(old sent, mailbox))
+    }
+  }
+
+  var joins = Joins<Label, M>.new(declared)
+  var returned = send_all(edit joins, sent)
+  returned.append(joins.into_waiting())
+  returned
+}
 
 // Sends any messages, and returns all that the firings consumed.
-pub fn send_all<Label: Copy + Owned, M: Message + Copy>(
+pub fn send_all<Label: Copy + Owned, M: Message>(
   edit joins: Joins<Label, M>,
-  sent: [M],
+  take sent: List<M>,
 ) -> List<M> {
   // No message is lost, made up, used twice or overtaken. For each mailbox, what was consumed and
   // then what's still waiting is exactly what was put in, in the same order.
   claim every mailbox: M.Mailbox {
     identical(
       addressed_to(result, mailbox) + joins.messages_in(mailbox),
-      (old joins).messages_in(mailbox) + addressed_to(sent, mailbox),
+      (old joins).messages_in(mailbox) + addressed_to(old sent, mailbox),
     )
   }
 
   var consumed = List<M>()
-  for done, message in sent {
+  for done, message in take sent {
     invariant every mailbox: M.Mailbox {
       identical(
         addressed_to(consumed, mailbox) + joins.messages_in(mailbox),
-        (old joins).messages_in(mailbox) + addressed_to(sent[..done], mailbox),
+        (old joins).messages_in(mailbox) + addressed_to((old sent)[..done], mailbox),
       )
     }
 
@@ -33,24 +54,25 @@ pub fn send_all<Label: Copy + Owned, M: Message + Copy>(
   consumed
 }
 
-fn send_one<Label: Copy + Owned, M: Message + Copy>(
+fn send_one<Label: Copy + Owned, M: Message>(
   edit joins: Joins<Label, M>,
-  message: M,
+  take message: M,
 ) -> List<M> {
   claim every mailbox: M.Mailbox {
     identical(
       addressed_to(result, mailbox) + joins.messages_in(mailbox),
-      (old joins).messages_in(mailbox) + addressed_to([message], mailbox),
+      (old joins).messages_in(mailbox) + addressed_to([old message], mailbox),
     )
   }
 
   spec start = joins
+  spec sent = message
   firing = joins.send(message) else return []
-  spec named = start.declared()[start.winner(message) else 0].mailboxes
+  spec named = start.declared()[start.winner(sent) else 0].mailboxes
   prove every mailbox: M.Mailbox {
     identical(
       addressed_to(firing.messages, mailbox) + joins.messages_in(mailbox),
-      start.messages_with(message, mailbox),
+      start.messages_with(sent, mailbox),
     )
   } by {
     one_from_each(firing.messages, named, mailbox)
