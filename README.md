@@ -74,8 +74,9 @@ The proofs are checked for the demo's types, and for stand-ins of which only the
   loop. That's proved with numbers as the mailboxes and labels, since long texts take more steps,
   and it leaves out the occasional growth of a queue or a map.
 - `new` refuses a list exactly when one of its reactions names no mailbox, or names one twice.
+  It reports the first such reaction, and which of the two is wrong with it.
 - `waiting` and `waiting_count` report just what's waiting.
 - `into_waiting` returns just what's waiting, once each, grouped by mailbox and oldest first.
 
-Which bad reaction a failure reports, sharing among tasks and the time that a send takes are
-only tested. The tests also compare the package with a slow model (tests/model.tests).
+Sharing among tasks and the time that a send takes are only tested. The tests also compare the
+package with a slow model (tests/model.tests).

@@ -9,7 +9,7 @@ pub module
 must only panic explicitly
 
 import cost
-import ./reactions { ReactionTable, are_distinct, is_well_formed, total_width }
+import ./reactions { ReactionTable, are_distinct, is_first_problem, is_well_formed, total_width }
 
 // A message says which mailbox it belongs in, so a sender can't put it in the wrong one. `Mailbox`
 // is usually a variant with a case for each of the message's cases.
@@ -42,6 +42,7 @@ pub type Joins<Label: Copy + Owned, M: Message> {
 pub fn Joins.new(take declared: List<Reaction<Label, M.Mailbox>>) -> Joins<Label, M>
     fails BadReaction {
   claim succeeds == every reaction in old declared { is_well_formed(reaction.mailboxes) }
+  claim if fails problem { is_first_problem(problem, old declared) }
   claim if succeeds { identical(result.declared(), old declared) }
   claim if succeeds {
     every mailbox: M.Mailbox { result.messages_in(mailbox).size == 0 }

@@ -34,6 +34,7 @@ pub fn ReactionTable.new(
 ) -> ReactionTable<Label, Mailbox> fails BadReaction {
   claim succeeds == every reaction in old declared { is_well_formed(reaction.mailboxes) }
   claim if succeeds { identical(result.declared, old declared) }
+  claim if fails problem { is_first_problem(problem, old declared) }
 
   var positions = Map<Mailbox, List<Int>>()
   for at, reaction in declared {
@@ -97,6 +98,18 @@ fn has_repeat<Mailbox: Key + Copy + Owned>(mailboxes: [Mailbox]) -> Bool {
 
 pub spec fn is_well_formed<Mailbox: Key>(mailboxes: [Mailbox]) -> Bool {
   mailboxes.size > 0 and are_distinct(mailboxes)
+}
+
+// Whether a problem points at the earliest bad reaction, and says what's really wrong with it.
+pub spec fn is_first_problem<Label: Owned, Mailbox: Key + Owned>(
+  problem: BadReaction,
+  declared: [Reaction<Label, Mailbox>],
+) -> Bool {
+  first_bad = declared.find_where(reaction => not is_well_formed(reaction.mailboxes))
+  match problem {
+    :names_no_mailbox(at) => first_bad == at and declared[at].mailboxes.size == 0
+    :repeats_a_mailbox(at) => first_bad == at and not are_distinct(declared[at].mailboxes)
+  }
 }
 
 pub spec fn are_distinct<Mailbox: Key>(mailboxes: [Mailbox]) -> Bool {
