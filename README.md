@@ -62,6 +62,8 @@ The proofs are checked for the demo's types, and for stand-ins of which only the
 - No message is lost, used twice or overtaken. After any series of sends, what was consumed from a
   mailbox, followed by what's still waiting there, is exactly what was put in it. So the firings and
   `into_waiting` together give back each message once, even if it can't be copied (proved.stet).
+- No send is refused. `new`, `send` and `into_waiting` never panic or hang, unless your `mailbox`
+  method does or memory runs out (proved.stet).
 - A send fires exactly when some reaction can, and fires the first such reaction. It takes the oldest
   message from each of that reaction's mailboxes, and nothing from any other.
 - When a call returns, no reaction that could fire is left waiting.

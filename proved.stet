@@ -10,6 +10,9 @@ pub fn run_to_the_end<Label: Copy + Owned, M: Message>(
   take declared: List<Reaction<Label, M.Mailbox>>,
   take sent: List<M>,
 ) -> List<M> fails BadReaction {
+  // The other claims are about calls that return, so a send that gave up would keep them all.
+  claim never panics
+  claim terminates
   claim succeeds == every reaction in old declared { is_well_formed(reaction.mailboxes) }
 
   // Every message comes back exactly once, and none ahead of an older one from its mailbox.
