@@ -81,4 +81,5 @@ The proofs are checked for the demo's types, and for stand-ins of which only the
 - `into_waiting` returns just what's waiting, once each, grouped by mailbox and oldest first.
 
 Sharing among tasks and the time that a send takes are only tested. The tests also compare the
-package with a slow model (tests/model.tests).
+package with a slow model (tests/model.tests), and run the example above in a project of its own
+(test/readme.sh).
