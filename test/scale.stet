@@ -56,6 +56,19 @@ fn wide_reaction() {
   must_fire(edit post, letters[4_999], letters)
 }
 
+fn many_leftovers() {
+  var post = Post.new([])
+  for serial in 0..2_000_000 {
+    must_queue(edit post, Letter { to: serial % 200_000, serial })
+  }
+
+  // A stable sort, so this shows each mailbox's order, whichever mailbox came first.
+  leftovers = post.into_waiting().sorted_by(letter => letter.to)
+  expected =
+    List.filled_by(2_000_000, n => Letter { to: n / 10, serial: n % 10 * 200_000 + n / 10 })
+  if leftovers != expected { panic("the wrong messages were left over") }
+}
+
 fn timed<E: Copy>(name: Str, run: concurrent fn() fails E) fails E | tasks.StopReport {
   start = Clock.monotonic()
   tasks.isolated(limits: tasks.Limits { cpu: :total(time_limit) }, run)
@@ -66,4 +79,5 @@ fn main() {
   timed("4 million sends, with 2 million waiting at once", deep_queue)
   timed("4 million sends, among 200,000 reactions", many_reactions)
   timed("one reaction on 5,000 mailboxes", wide_reaction)
+  timed("2 million left over, in 200,000 mailboxes", many_leftovers)
 }
