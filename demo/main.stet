@@ -44,5 +44,5 @@ fn main() {
     if pool.send(event) is some(firing) { Console.print(describe(firing)) }
   }
 
-  Console.print("still waiting: {pool.waiting(:jobs)}")
+  Console.print("still waiting: {pool.into_waiting()}")
 }
