@@ -9,6 +9,9 @@
   meaning can be added later without changing a program that works today.
 - **Can reactions be added or removed later?** The spec has them declared, so they're fixed when the
   `Joins` is made.
+- **Should it be an error to use a `Joins` after `into_waiting`?** If its messages can be copied, it
+  isn't one today. The call ends a copy, so a message that it returned can still be consumed by a
+  firing. Declaring `Joins` as `unique` would rule that out, but break any caller that copies one.
 
 ## Rules that must always hold
 1. No message is lost or used twice. Each one that was sent is still waiting, or was consumed by

@@ -51,7 +51,11 @@ demo/main.stet is a build tool with two reactions that compete for workers.
 - **Of the reactions that could fire, the first in the list wins.** It can starve the others. A
   reaction never fires if an earlier one waits on just some or all of its mailboxes, so put
   `[:jobs, :workers, :licenses]` before `[:jobs, :workers]`.
-- **Messages are moved, and never copied,** except by `waiting`, so they can be of a `unique` type.
+- **Messages are moved, and never copied,** except by `waiting`, so they can be of a `unique` type,
+  though not of one that `must finish`.
+- **A `Joins` can be copied if its messages can,** like any other value. So if you use one after
+  `into_waiting`, that call ended a copy, and the messages that it returned are still waiting in
+  yours. Take it out of your map or record first. With `unique` messages, the compiler makes you.
 - **Tasks can share one** through a port, as tests/sharing.tests does.
 - **A send's cost doesn't depend on how many messages are waiting,** apart from a queue's occasional
   growth. At worst it looks once at each mailbox of each reaction that names its own. A send took

@@ -96,3 +96,10 @@ test "a bad reaction is refused" {
   expect Pool.new([run, Reaction { label: :halt, mailboxes: [] }]) fails :names_no_mailbox(1)
   expect Pool.new([Reaction { label: :run, mailboxes: [:jobs, :jobs] }]) fails :repeats_a_mailbox(0)
 }
+
+test "a Joins that's used after into_waiting still has its messages, since a copy was ended" {
+  var pool = Pool.new([run])
+  expect pool.send(:job("parse")) is none
+  expect pool.into_waiting() == [:job("parse")]
+  expect pool.send(:worker(7)) == fired(:run, [:job("parse"), :worker(7)])
+}
