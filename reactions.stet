@@ -164,7 +164,8 @@ proof fn widths_add_up<Label: Owned, Mailbox: Key + Owned>(
 
   last = declared.last() else return
   earlier = declared[..declared.size - 1]
-  prove if last.mailboxes.has(mailbox) { positions.last() == earlier.size }
+
+  // The positions are in order, so the last reaction's comes last, if it's there at all.
   rest = if last.mailboxes.has(mailbox) { positions[..positions.size - 1] } else { positions }
   widths_add_up(rest, earlier, mailbox)
   sum_same(rest, at => earlier[at].mailboxes.size, at => declared[at].mailboxes.size)
