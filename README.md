@@ -55,19 +55,20 @@ demo/main.stet is a build tool with two reactions that compete for workers.
   though not of one that `must finish`.
 - **A `Joins` can be copied if its messages can,** like any other value. So if you use one after
   `into_waiting`, that call ended a copy, and the messages that it returned are still waiting in
-  yours. Take it out of your map or record first. With `unique` messages, the compiler makes you.
+  yours. Don't keep one that you've ended. With `unique` messages, the compiler won't let you.
 - **Tasks can share one** through a port, as tests/sharing.tests does.
 - **A send's cost doesn't depend on how many messages are waiting,** apart from a queue's occasional
-  growth. At worst it looks once at each mailbox of each reaction that names its own. A send took
+  growth. At worst it goes through each mailbox of each reaction that names its own. A send took
   about 15 ns with one reaction, and 75 ns among 200,000 unrelated ones (test/scale.stet).
 
 ## What's proved
-The proofs are checked for the demo's types, and for stand-ins of which only the traits are known.
+Unless a line says otherwise, the proofs are checked for stand-in types of which only the traits are
+known. They assume that your `mailbox` method returns, and that Stet's own collections are right.
 - No message is lost, used twice or overtaken. After any series of sends, what was consumed from a
   mailbox, followed by what's still waiting there, is exactly what was put in it. So the firings and
   `into_waiting` together give back each message once, even if it can't be copied (proved.stet).
-- No send is refused. `new`, `send` and `into_waiting` never panic or hang, unless your `mailbox`
-  method does or memory runs out (proved.stet).
+- No send is refused. `new`, `send` and `into_waiting` never panic or hang, unless memory runs out
+  (proved.stet).
 - A send fires exactly when some reaction can, and fires the first such reaction. It takes the oldest
   message from each of that reaction's mailboxes, and nothing from any other.
 - When a call returns, no reaction that could fire is left waiting.
@@ -84,6 +85,6 @@ The proofs are checked for the demo's types, and for stand-ins of which only the
 - `waiting` and `waiting_count` report just what's waiting.
 - `into_waiting` returns just what's waiting, once each, grouped by mailbox and oldest first.
 
-Sharing among tasks and the time that a send takes are only tested. The tests also compare the
-package with a slow model (tests/model.tests), and run the example above in a project of its own
-(test/readme.sh).
+Sharing among tasks, the wording of a `BadReaction` and the time that calls take are only tested.
+The tests also compare the package with a slow model (tests/model.tests), and run the example above
+in a project of its own (test/readme.sh).

@@ -1,5 +1,6 @@
-// Laws about a whole run. They don't mention reactions or the tie rule, only the harm that must
-// never happen. This file has no "pub module" line, so the package's users can't import it.
+// Laws about a whole run, and about the work of a send. They don't mention the tie rule, only the
+// harm that must never happen. This file has no "pub module" line, so the package's users can't
+// import it.
 import cost
 import ./joins { BadReaction, Joins, Message, Reaction, addressed_to }
 import ./reactions { are_distinct, is_well_formed, total_width }
