@@ -76,10 +76,6 @@ known. They assume that your `mailbox` method returns, and that Stet's own colle
   you that this method gives each case its own mailbox.
 - The index that a send goes through lists just the reactions that name its mailbox, and no other
   reaction is tested for being ready.
-- A send takes at most three steps for each mailbox of each reaction that names its own, however
-  many other reactions and waiting messages there are (proved.stet). A step is about one pass of a
-  loop. That's proved with numbers as the mailboxes and labels, since long texts take more steps,
-  and it leaves out the occasional growth of a queue or a map.
 - `new` refuses a list exactly when one of its reactions names no mailbox, or names one twice.
   It reports the first such reaction, and which of the two is wrong with it.
 - `waiting` and `waiting_count` report just what's waiting.

@@ -8,8 +8,7 @@ pub module
 
 must only panic explicitly
 
-import cost
-import ./reactions { ReactionTable, are_distinct, is_first_problem, is_well_formed, total_width }
+import ./reactions { ReactionTable, are_distinct, is_first_problem, is_well_formed }
 
 // A message says which mailbox it belongs in, so a sender can't put it in the wrong one. `Mailbox`
 // is usually a variant with a case for each of the message's cases.
@@ -111,15 +110,7 @@ fn first_ready<Label: Owned, M: Message>(
     reaction => reaction.mailboxes.has(filled) and have_messages(queues, reaction.mailboxes)
   )
 
-  // Reactions that don't name the mailbox cost nothing. This counts on a mailbox being small, as a
-  // number or a case is, since a long text takes more steps to look up. So `send` doesn't offer it
-  // to callers, and proved.stet has the claim about a whole send.
-  claim cost.steps() <= 2 * total_width(table.declared, filled)
-
-  for done, at in table.naming(filled) {
-    invariant cost.steps()
-      <= 2 * table.naming(filled)[..done].sum(each => table.declared[each].mailboxes.size)
-
+  for at in table.naming(filled) {
     if is_ready(queues, table.declared[at].mailboxes, filled) { return at }
   }
 

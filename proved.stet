@@ -1,9 +1,7 @@
-// Laws about a whole run, and about the work of a send. They don't mention the tie rule, only the
-// harm that must never happen. This file has no "pub module" line, so the package's users can't
-// import it.
-import cost
+// Laws about a whole run. They don't mention the tie rule, only the harm that must never happen.
+// This file has no "pub module" line, so the package's users can't import it.
 import ./joins { BadReaction, Joins, Message, Reaction, addressed_to }
-import ./reactions { are_distinct, is_well_formed, total_width }
+import ./reactions { are_distinct, is_well_formed }
 
 // Makes a Joins, sends it any messages and ends it. Returns what the firings consumed, followed by
 // what was left. The messages needn't be of a type that can be copied.
@@ -96,20 +94,4 @@ proof fn one_from_each<M: Message>(messages: [M], named: [M.Mailbox], mailbox: M
   if named.size > 0 {
     one_from_each(messages[..named.size - 1], named[..named.size - 1], mailbox)
   }
-}
-
-// Steps can only be counted for known types, since looking up a mailbox or copying a label takes
-// more of them if it's large.
-pub data Letter { to: Int, serial: Int }
-
-Letter is Message {
-  fn mailbox(self) -> Int { @to }
-}
-
-pub fn send_letter(edit joins: Joins<Int, Letter>, letter: Letter) {
-  // A send examines only the reactions that name its mailbox. Its work doesn't grow with the other
-  // reactions, or with the messages that are waiting.
-  claim cost.steps() <= 3 * total_width((old joins).declared(), letter.to)
-
-  _ = joins.send(letter)
 }

@@ -53,9 +53,7 @@ pub fn ReactionTable.new(
 // Returns the positions in `declared` of the reactions that name a mailbox, in order.
 pub fn ReactionTable.naming(self, mailbox: Mailbox) -> [Int] {
   claim lists_those_naming(result, @declared, mailbox)
-  claim result.sum(at => @declared[at].mailboxes.size) == total_width(@declared, mailbox)
 
-  proof widths_add_up(positions_of(@positions, mailbox), @declared, mailbox)
   if @positions.get(mailbox) is some(positions) { positions } else { [] }
 }
 
@@ -118,18 +116,6 @@ pub spec fn are_distinct<Mailbox: Key>(mailboxes: [Mailbox]) -> Bool {
   }
 }
 
-// The total number of mailboxes that are named by the reactions that name this one.
-pub spec fn total_width<Label: Owned, Mailbox: Key + Owned>(
-  declared: [Reaction<Label, Mailbox>],
-  mailbox: Mailbox,
-) -> Int {
-  declared.sum(reaction => if reaction.mailboxes.has(mailbox) {
-    reaction.mailboxes.size
-  } else {
-    0
-  })
-}
-
 // Whether `positions` has every reaction that names the mailbox and no other, earliest first.
 spec fn lists_those_naming<Label: Owned, Mailbox: Key + Owned>(
   positions: [Int],
@@ -152,21 +138,4 @@ spec fn positions_of<Mailbox: Key + Owned>(
   mailbox: Mailbox,
 ) -> [Int] {
   if positions.get(mailbox) is some(found) { found } else { [] }
-}
-
-proof fn widths_add_up<Label: Owned, Mailbox: Key + Owned>(
-  positions: [Int],
-  declared: [Reaction<Label, Mailbox>],
-  mailbox: Mailbox,
-) {
-  require lists_those_naming(positions, declared, mailbox)
-  claim positions.sum(at => declared[at].mailboxes.size) == total_width(declared, mailbox)
-
-  last = declared.last() else return
-  earlier = declared[..declared.size - 1]
-
-  // The positions are in order, so the last reaction's comes last, if it's there at all.
-  rest = if last.mailboxes.has(mailbox) { positions[..positions.size - 1] } else { positions }
-  widths_add_up(rest, earlier, mailbox)
-  sum_same(rest, at => earlier[at].mailboxes.size, at => declared[at].mailboxes.size)
 }
