@@ -76,6 +76,9 @@ known. They assume that your `mailbox` method returns, and that Stet's own colle
   you that this method gives each case its own mailbox.
 - The index that a send goes through lists just the reactions that name its mailbox, and no other
   reaction is tested for being ready.
+- A send never asks the table of reactions for one that doesn't name its mailbox, even to skip it.
+  That's proved with numbers as the mailboxes and labels (proved.stet). That the table itself does no
+  extra work is only tested, among 200,000 reactions (test/scale.stet).
 - `new` refuses a list exactly when one of its reactions names no mailbox, or names one twice.
   It reports the first such reaction, and which of the two is wrong with it.
 - `waiting` and `waiting_count` report just what's waiting.

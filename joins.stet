@@ -28,7 +28,7 @@ pub type Joins<Label: Copy + Owned, M: Message> {
   queues: Map<M.Mailbox, Deque<M>>,
 }
   // No reaction that could fire is left waiting.
-  claim every reaction in @reactions.declared {
+  claim every reaction in @reactions.declared() {
     any mailbox in reaction.mailboxes { queued(@queues, mailbox).size == 0 }
   }
 
@@ -95,7 +95,7 @@ pub fn Joins.send(edit self, take message: M) -> Firing<Label, M>? {
   if queue.size > 1 { return none }
   at = try first_ready(@reactions, @queues, mailbox)
   prove winner == at
-  reaction = @reactions.declared[at]
+  reaction = @reactions.reaction_at(at)
   Firing { label: reaction.label, messages: take_oldest(edit @queues, reaction.mailboxes) }
 }
 
@@ -106,12 +106,12 @@ fn first_ready<Label: Owned, M: Message>(
   filled: M.Mailbox,
 ) -> Int? {
   proved require queued(queues, filled).size > 0
-  claim result == table.declared.find_where(
+  claim result == table.declared().find_where(
     reaction => reaction.mailboxes.has(filled) and have_messages(queues, reaction.mailboxes)
   )
 
   for at in table.naming(filled) {
-    if is_ready(queues, table.declared[at].mailboxes, filled) { return at }
+    if is_ready(queues, table.reaction_at(at).mailboxes, filled) { return at }
   }
 
   none
@@ -208,7 +208,7 @@ pub fn Joins.into_waiting(take self) -> List<M> {
 
 // The claims above are written in terms of these definitions, which are never compiled.
 
-pub spec fn Joins.declared(self) -> [Reaction<Label, M.Mailbox>] { @reactions.declared }
+pub spec fn Joins.declared(self) -> [Reaction<Label, M.Mailbox>] { @reactions.declared() }
 
 // The messages that are waiting in a mailbox, oldest first.
 pub spec fn Joins.messages_in(self, mailbox: M.Mailbox) -> [M] { queued(@queues, mailbox) }

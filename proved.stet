@@ -1,7 +1,7 @@
 // Laws about a whole run. They don't mention the tie rule, only the harm that must never happen.
 // This file has no "pub module" line, so the package's users can't import it.
 import ./joins { BadReaction, Joins, Message, Reaction, addressed_to }
-import ./reactions { are_distinct, is_well_formed }
+import ./reactions { ReactionTable, are_distinct, is_well_formed }
 
 // Makes a Joins, sends it any messages and ends it. Returns what the firings consumed, followed by
 // what was left. The messages needn't be of a type that can be copied.
@@ -94,4 +94,21 @@ proof fn one_from_each<M: Message>(messages: [M], named: [M.Mailbox], mailbox: M
   if named.size > 0 {
     one_from_each(messages[..named.size - 1], named[..named.size - 1], mailbox)
   }
+}
+
+// A claim about calls can't see into an unknown `mailbox` method, so the next one needs a real
+// type.
+pub data Letter { to: Int, serial: Int }
+
+Letter is Message {
+  fn mailbox(self) -> Int { @to }
+}
+
+pub fn send_letter(edit joins: Joins<Int, Letter>, letter: Letter) {
+  // A send never reads a reaction that doesn't name its mailbox, even to skip it.
+  claim before ReactionTable<Int, Int>.reaction_at(_, at) {
+    (old joins).declared()[at].mailboxes.has(letter.to)
+  }
+
+  _ = joins.send(letter)
 }

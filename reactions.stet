@@ -19,13 +19,15 @@ BadReaction is Shown {
   }
 }
 
+// The list is private so that a send can only read a reaction through `reaction_at`, which a claim
+// in proved.stet limits. Another method that read the list would get around that claim.
 pub type ReactionTable<Label: Owned, Mailbox: Key + Copy + Owned> {
-  pub readonly declared: List<Reaction<Label, Mailbox>>,
+  reactions: List<Reaction<Label, Mailbox>>,
   positions: Map<Mailbox, List<Int>>,
 }
-  claim every reaction in @declared { is_well_formed(reaction.mailboxes) }
+  claim every reaction in @reactions { is_well_formed(reaction.mailboxes) }
   claim every mailbox: Mailbox {
-    lists_those_naming(positions_of(@positions, mailbox), @declared, mailbox)
+    lists_those_naming(positions_of(@positions, mailbox), @reactions, mailbox)
   }
 
 // Fails on the first reaction that names no mailbox, or names one twice.
@@ -33,7 +35,7 @@ pub fn ReactionTable.new(
   take declared: List<Reaction<Label, Mailbox>>,
 ) -> ReactionTable<Label, Mailbox> fails BadReaction {
   claim succeeds == every reaction in old declared { is_well_formed(reaction.mailboxes) }
-  claim if succeeds { identical(result.declared, old declared) }
+  claim if succeeds { identical(result.declared(), old declared) }
   claim if fails problem { is_first_problem(problem, old declared) }
 
   var positions = Map<Mailbox, List<Int>>()
@@ -47,14 +49,21 @@ pub fn ReactionTable.new(
     add_position(edit positions, reaction.mailboxes, at)
   }
 
-  ReactionTable { declared, positions }
+  ReactionTable { reactions: declared, positions }
 }
 
 // Returns the positions in `declared` of the reactions that name a mailbox, in order.
 pub fn ReactionTable.naming(self, mailbox: Mailbox) -> [Int] {
-  claim lists_those_naming(result, @declared, mailbox)
+  claim lists_those_naming(result, @declared(), mailbox)
 
   if @positions.get(mailbox) is some(positions) { positions } else { [] }
+}
+
+pub fn ReactionTable.reaction_at(self, at: Int) -> read Reaction<Label, Mailbox> {
+  proved require 0 <= at < @declared().size
+  claim identical(result, @declared()[at])
+
+  @reactions[at]
 }
 
 fn add_position<Mailbox: Key + Copy + Owned>(
@@ -93,6 +102,8 @@ fn has_repeat<Mailbox: Key + Copy + Owned>(mailboxes: [Mailbox]) -> Bool {
 }
 
 // The claims above are written in terms of these definitions, which are never compiled.
+
+pub spec fn ReactionTable.declared(self) -> [Reaction<Label, Mailbox>] { @reactions }
 
 pub spec fn is_well_formed<Mailbox: Key>(mailboxes: [Mailbox]) -> Bool {
   mailboxes.size > 0 and are_distinct(mailboxes)
