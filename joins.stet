@@ -23,7 +23,8 @@ pub type BadReaction = reactions.BadReaction
 // Has one message for each mailbox of the reaction that fired, in the order that it names them.
 pub data Firing<Label: Owned, M: Owned> { label: Label, messages: List<M> }
 
-pub type Joins<Label: Copy + Owned, M: Message> {
+// It's unique because a copy would hold each waiting message too, so that one could be used twice.
+pub unique type Joins<Label: Copy + Owned, M: Message> {
   reactions: ReactionTable<Label, M.Mailbox>,
   queues: Map<M.Mailbox, Deque<M>>,
 }

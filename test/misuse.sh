@@ -39,3 +39,17 @@ type Scheduler { pool: Pool }
 
 pub fn Scheduler.shut_down(edit self) -> List<Job> { @pool.into_waiting() }
 END
+
+expect_refused "use a Joins that it has ended" use-after-move <<'END'
+pub fn end_twice(take pool: Pool) -> List<Job> {
+  jobs = pool.into_waiting()
+  jobs + pool.into_waiting()
+}
+END
+
+# Whatever else makes a copy needs the type to be Copy, as this does.
+expect_refused "copy a Joins" unmet-trait <<'END'
+fn twice<T: Copy>(value: T) -> (T, T) { (value, value) }
+
+pub fn fork(pool: Pool) -> (Pool, Pool) { twice(pool) }
+END
