@@ -9,13 +9,10 @@
   meaning can be added later without changing a program that works today.
 - **Can reactions be added or removed later?** The spec has them declared, so they're fixed when the
   `Joins` is made.
-- **Should it be an error to use a `Joins` after `into_waiting`?** If its messages can be copied, it
-  isn't one today. The call ends a copy, so a message that it returned can still be consumed by a
-  firing. Declaring `Joins` as `unique` would rule that out, but break any caller that copies one.
 
 ## Rules that must always hold
 1. No message is lost or used twice. Each one that was sent is still waiting, or was consumed by
-   exactly one firing.
+   exactly one firing. So a `Joins` can't be copied, or used once `into_waiting` has ended it.
 2. A firing takes the oldest message of every mailbox that its reaction names, and nothing else.
 3. When a call returns, no reaction that could fire is left waiting.
 4. A message only ever waits in, or is taken from, its own mailbox.

@@ -53,9 +53,9 @@ demo/main.stet is a build tool with two reactions that compete for workers.
   `[:jobs, :workers, :licenses]` before `[:jobs, :workers]`.
 - **Messages are moved, and never copied,** except by `waiting`, so they can be of a `unique` type,
   though not of one that `must finish`.
-- **A `Joins` can be copied if its messages can,** like any other value. So if you use one after
-  `into_waiting`, that call ended a copy, and the messages that it returned are still waiting in
-  yours. Don't keep one that you've ended. With `unique` messages, the compiler won't let you.
+- **A `Joins` can't be copied,** or used after `into_waiting`, since a message could then be used
+  twice. To end one that's in a field, put another in its place, as in
+  `replace(edit @joins, fresh).into_waiting()`.
 - **Tasks can share one** through a port, as tests/sharing.tests does.
 - **A send's cost doesn't depend on how many messages are waiting,** apart from a queue's occasional
   growth. At worst it goes through each mailbox of each reaction that names its own. A send took
@@ -85,5 +85,5 @@ known. They assume that your `mailbox` method returns, and that Stet's own colle
 - `into_waiting` returns just what's waiting, once each, grouped by mailbox and oldest first.
 
 Sharing among tasks, the wording of a `BadReaction` and the time that calls take are only tested.
-The tests also compare the package with a slow model (tests/model.tests), and run the example above
-in a project of its own (test/readme.sh).
+The tests also compare the package with a slow model (tests/model.tests), run the example above in a
+project of its own (test/readme.sh), and check that copying a `Joins` is refused (test/misuse.sh).

@@ -97,9 +97,11 @@ test "a bad reaction is refused" {
   expect Pool.new([Reaction { label: :run, mailboxes: [:jobs, :jobs] }]) fails :repeats_a_mailbox(0)
 }
 
-test "a Joins that's used after into_waiting still has its messages, since a copy was ended" {
-  var pool = Pool.new([run])
-  expect pool.send(:job("parse")) is none
-  expect pool.into_waiting() == [:job("parse")]
-  expect pool.send(:worker(7)) == fired(:run, [:job("parse"), :worker(7)])
+test "each project can have a Joins of its own, which is ended by taking it out" {
+  var pools = Map.of_pairs([("app", Pool.new([run])), ("docs", Pool.new([run]))])
+  expect pools["app"].send(:job("parse")) is none and pools["docs"].send(:worker(7)) is none
+
+  ended = pools.swap_remove("app") else panic("it was added above")
+  expect ended.into_waiting() == [:job("parse")]
+  expect pools["docs"].send(:job("spell")) == fired(:run, [:job("spell"), :worker(7)])
 }

@@ -14,12 +14,19 @@ Event is Message {
   }
 }
 
+fn new_joins() -> Joins<Text, Event> {
+  Joins<Text, Event>.new([Reaction { label: "run", mailboxes: [:jobs, :workers] }]) catch _ {
+    panic("the reaction names two different mailboxes")
+  }
+}
+
 type Scheduler { joins: Joins<Text, Event> }
 
 fn Scheduler.send(edit self, take event: Event) -> Firing<Text, Event>? { @joins.send(event) }
 fn Scheduler.waiting(self, inbox: Inbox) -> List<Event> { @joins.waiting(inbox) }
+fn Scheduler.drain(edit self) -> List<Event> { replace(edit @joins, new_joins()).into_waiting() }
 
-shared port Pool = Scheduler { send, waiting }
+shared port Pool = Scheduler { send, waiting, drain }
 
 // Sends an event, and then runs jobs for as long as the worker that it frees finds one waiting.
 fn submit(event: Event) -> List<Int> {
@@ -34,10 +41,13 @@ fn submit(event: Event) -> List<Int> {
   done
 }
 
+fn drain_jobs() -> List<Int> {
+  Pool.drain().filter_map(event => if event is :job(job) { job } else { none })
+}
+
 test "when tasks send at the same time, each job runs once and each worker comes back" {
-  joins = Joins<Text, Event>.new([Reaction { label: "run", mailboxes: [:jobs, :workers] }])
   events = List.filled_by(10, n => if n < 8 { Event.job(n) } else { Event.worker(n) })
-  with Pool = Scheduler { joins } {
+  with Pool = Scheduler { joins: new_joins() } {
     var done = List<Int>()
     simulate(() => {
       done = tasks
@@ -52,5 +62,25 @@ test "when tasks send at the same time, each job runs once and each worker comes
     expect Pool.waiting(:jobs).is_empty()
     workers = Pool.waiting(:workers)
     expect workers.size == 2 and workers.has(:worker(8)) and workers.has(:worker(9))
+  }
+}
+
+test "when a task drains the pool as others send, each job is run or handed back, and not both" {
+  with Pool = Scheduler { joins: new_joins() } {
+    var jobs = List<Int>()
+    simulate(() => {
+      jobs = tasks
+        .map(List.filled_by(12, n => n), n => {
+          _ = tasks.sleep(1ms * Sim.below(10))
+          match n {
+            0..=7 => submit(:job(n))
+            8 | 9 => submit(:worker(n))
+            else => drain_jobs()
+          }
+        })
+        .flat_map(found => found)
+    })
+
+    expect (jobs + drain_jobs()).sorted() == [0, 1, 2, 3, 4, 5, 6, 7]
   }
 }
