@@ -47,13 +47,11 @@ fn many_reactions() {
   }
 }
 
-// Filling the mailboxes in the order they're named is the worst case, as each send looks at all of
-// the earlier ones.
 fn wide_reaction() {
-  letters = List.filled_by(5_000, n => Letter { to: n, serial: n })
+  letters = List.filled_by(200_000, n => Letter { to: n, serial: n })
   var post = Post.new([Reaction { label: 0, mailboxes: letters.map(letter => letter.to) }])
-  for letter in letters[..4_999] { must_queue(edit post, letter) }
-  must_fire(edit post, letters[4_999], letters)
+  for letter in letters[..199_999] { must_queue(edit post, letter) }
+  must_fire(edit post, letters[199_999], letters)
 }
 
 fn many_leftovers() {
@@ -78,6 +76,6 @@ fn timed<E: Copy>(name: Str, run: concurrent fn() fails E) fails E | tasks.StopR
 fn main() {
   timed("4 million sends, with 2 million waiting at once", deep_queue)
   timed("4 million sends, among 200,000 reactions", many_reactions)
-  timed("one reaction on 5,000 mailboxes", wide_reaction)
+  timed("one reaction on 200,000 mailboxes", wide_reaction)
   timed("2 million left over, in 200,000 mailboxes", many_leftovers)
 }
