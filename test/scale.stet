@@ -1,5 +1,6 @@
 // Runs the package at sizes that the other tests don't reach, and prints how long each case takes.
 import joins { Joins, Message, Reaction }
+import random
 import tasks
 
 // Each case takes about a second at most. A send that went through every reaction, or a firing that
@@ -47,11 +48,56 @@ fn many_reactions() {
   }
 }
 
-fn wide_reaction() {
-  letters = List.filled_by(200_000, n => Letter { to: n, serial: n })
-  var post = Post.new([Reaction { label: 0, mailboxes: letters.map(letter => letter.to) }])
-  for letter in letters[..199_999] { must_queue(edit post, letter) }
-  must_fire(edit post, letters[199_999], letters)
+const width = 200_000
+
+// The order in which a wide reaction's mailboxes are filled.
+type Order = shuffled | reversed | as_named | evens_first | ends_first | middle_first
+
+fn mailboxes_in(order: Order, edit rng: random.Rng) -> List<Int> {
+  var mailboxes = List.filled_by(width, n => n)
+  match order {
+    :shuffled => rng.shuffle(edit mailboxes)
+    :reversed => mailboxes.reverse()
+    :as_named => {}
+    :evens_first => mailboxes.sort_by_int(n => n % 2)
+    :ends_first => mailboxes.sort_by_int(n => min(n, width - n))
+    :middle_first => mailboxes.sort_by_int(n => max(n, width - n))
+  }
+
+  mailboxes
+}
+
+// Whatever the order, and whatever came before, filling a reaction takes time in proportion to its
+// width. Its rivals name the same mailboxes in the other orders, so each round tries every pair.
+fn wide_reactions() {
+  var rng = random.new(1)
+  reactions = Order.all.map(order => Reaction<Int, Int> {
+    label: Int(order),
+    mailboxes: mailboxes_in(order, edit rng),
+  })
+
+  var post = Post.new(reactions)
+  for serial, order in Order.all {
+    arrivals = mailboxes_in(order, edit rng)
+    for to in arrivals[..width - 1] { must_queue(edit post, Letter { to, serial }) }
+    expected = reactions[0].mailboxes.map(to => Letter { to, serial })
+    must_fire(edit post, Letter { to: arrivals[width - 1], serial }, expected)
+  }
+}
+
+// A wide reaction that's waiting for one late message mustn't slow a pair that shares a mailbox.
+fn busy_beside_wide() {
+  late = width - 2
+  shared_mailbox = width - 1
+  wide = Reaction<Int, Int> { label: 0, mailboxes: List.filled_by(width, n => n) }
+  var post = Post.new([wide, pair(shared_mailbox)])
+  for to in reverse 0..late { must_queue(edit post, Letter { to, serial: 0 }) }
+  for serial in 0..1_000_000 {
+    first = Letter { to: shared_mailbox, serial }
+    last = Letter { to: shared_mailbox + 1, serial }
+    must_queue(edit post, first)
+    must_fire(edit post, last, [first, last])
+  }
 }
 
 fn many_leftovers() {
@@ -76,6 +122,7 @@ fn timed<E: Copy>(name: Str, run: concurrent fn() fails E) fails E | tasks.StopR
 fn main() {
   timed("4 million sends, with 2 million waiting at once", deep_queue)
   timed("4 million sends, among 200,000 reactions", many_reactions)
-  timed("one reaction on 200,000 mailboxes", wide_reaction)
+  timed("6 reactions on 200,000 mailboxes, filled in 6 orders", wide_reactions)
+  timed("2 million sends, beside a wide reaction that's nearly full", busy_beside_wide)
   timed("2 million left over, in 200,000 mailboxes", many_leftovers)
 }
