@@ -58,8 +58,10 @@ demo/main.stet is a build tool with two reactions that compete for workers.
   `replace(edit @joins, fresh).into_waiting()`.
 - **Tasks can share one** through a port, as tests/sharing.tests does.
 - **A send's cost doesn't depend on how many messages are waiting,** apart from a queue's occasional
-  growth. At worst it goes through each mailbox of each reaction that names its own. A send took
-  about 15 ns with one reaction, and 75 ns among 200,000 unrelated ones (test/scale.stet).
+  growth. Filling a reaction takes time in proportion to its mailboxes, in any order. At worst, as
+  when other reactions keep emptying them, a send goes through all the mailboxes of each reaction
+  that names its own. A send took about 20 ns with one reaction, and 90 ns among 200,000 unrelated
+  ones (test/scale.stet).
 
 ## What's proved
 Unless a line says otherwise, the proofs are checked for stand-in types of which only the traits are

@@ -27,7 +27,12 @@ pub data Firing<Label: Owned, M: Owned> { label: Label, messages: List<M> }
 pub unique type Joins<Label: Copy + Owned, M: Message> {
   reactions: ReactionTable<Label, M.Mailbox>,
   queues: Map<M.Mailbox, Deque<M>>,
+  // For each reaction, the position among its mailboxes where the last search for an empty one
+  // stopped. The next resumes there, so filling a wide reaction doesn't keep going over full ones.
+  bookmarks: List<Size>,
 }
+  claim are_in_range(@bookmarks, @reactions.declared())
+
   // No reaction that could fire is left waiting.
   claim every reaction in @reactions.declared() {
     any mailbox in reaction.mailboxes { queued(@queues, mailbox).size == 0 }
@@ -48,7 +53,8 @@ pub fn Joins.new(take declared: List<Reaction<Label, M.Mailbox>>) -> Joins<Label
     every mailbox: M.Mailbox { result.messages_in(mailbox).size == 0 }
   }
 
-  Joins { reactions: ReactionTable.new(declared), queues: Map() }
+  bookmarks = List<Size>.filled(declared.size, 0)
+  Joins { reactions: ReactionTable.new(declared), queues: Map(), bookmarks }
 }
 
 // Puts a message in its mailbox. If that lets a reaction fire, this takes the oldest message from
@@ -94,7 +100,7 @@ pub fn Joins.send(edit self, take message: M) -> Firing<Label, M>? {
   // No reaction could fire before this call, so one can now only if this mailbox was empty. Firing
   // empties it again, which is why a send never fires two.
   if queue.size > 1 { return none }
-  at = try first_ready(@reactions, @queues, mailbox)
+  at = try first_ready(@reactions, @queues, edit @bookmarks, mailbox)
   prove winner == at
   reaction = @reactions.reaction_at(at)
   Firing { label: reaction.label, messages: take_oldest(edit @queues, reaction.mailboxes) }
@@ -104,33 +110,65 @@ pub fn Joins.send(edit self, take message: M) -> Firing<Label, M>? {
 fn first_ready<Label: Owned, M: Message>(
   table: ReactionTable<Label, M.Mailbox>,
   queues: Map<M.Mailbox, Deque<M>>,
+  edit bookmarks: [Size],
   filled: M.Mailbox,
 ) -> Int? {
   proved require queued(queues, filled).size > 0
+  proved require are_in_range(bookmarks, table.declared())
+  claim are_in_range(bookmarks, table.declared())
   claim result == table.declared().find_where(
     reaction => reaction.mailboxes.has(filled) and have_messages(queues, reaction.mailboxes)
   )
 
-  for at in table.naming(filled) {
-    if is_ready(queues, table.reaction_at(at).mailboxes, filled) { return at }
+  positions = table.naming(filled)
+  for done, at in positions {
+    invariant are_in_range(bookmarks, table.declared())
+    invariant every earlier in positions[..done] {
+      not have_messages(queues, table.declared()[earlier].mailboxes)
+    }
+
+    mailboxes = table.reaction_at(at).mailboxes
+    bookmarks[at] = search_for_empty(queues, mailboxes, bookmarks[at], filled) else return at
   }
 
   none
 }
 
-fn is_ready<M: Message>(
+// Returns none if no mailbox is empty, or else where the next search should resume. It searches
+// from the front too, or two early mailboxes that took turns to be empty would cost a lap each.
+fn search_for_empty<M: Message>(
   queues: Map<M.Mailbox, Deque<M>>,
   mailboxes: [M.Mailbox],
+  bookmark: Size,
   filled: M.Mailbox,
-) -> Bool {
+) -> Size? {
   // A send examines only the reactions that name its mailbox.
   proved require mailboxes.has(filled)
   proved require queued(queues, filled).size > 0
-  claim result == have_messages(queues, mailboxes)
+  proved require bookmark < mailboxes.size
+  claim (result is none) == have_messages(queues, mailboxes)
+  claim if result is some(at) { at < mailboxes.size }
 
-  mailboxes.all(
-    mailbox => mailbox == filled or (queues.get(mailbox) is some(queue) and not queue.is_empty())
-  )
+  var at = bookmark
+  for front, mailbox in mailboxes {
+    if is_empty(queues, mailbox, filled) { return at }
+    if at != front and is_empty(queues, mailboxes[at], filled) { return at }
+    at = if at + 1 < mailboxes.size { at + 1 } else { 0 }
+  }
+
+  none
+}
+
+// The mailbox that was just filled doesn't have to be looked up.
+fn is_empty<M: Message>(
+  queues: Map<M.Mailbox, Deque<M>>,
+  mailbox: M.Mailbox,
+  filled: M.Mailbox,
+) -> Bool {
+  proved require queued(queues, filled).size > 0
+  claim result == (queued(queues, mailbox).size == 0)
+
+  mailbox != filled and (queues.get(mailbox)?.is_empty() else true)
 }
 
 fn take_oldest<M: Message>(
@@ -240,6 +278,15 @@ pub spec fn are_grouped<M: Message>(messages: [M]) -> Bool {
       }
     }
   }
+}
+
+// Whether each reaction has a bookmark, at one of its own mailboxes.
+spec fn are_in_range<Label: Owned, Mailbox: Owned>(
+  bookmarks: [Size],
+  declared: [Reaction<Label, Mailbox>],
+) -> Bool {
+  bookmarks.size == declared.size
+    and every at, reaction in declared { bookmarks[at] < reaction.mailboxes.size }
 }
 
 spec fn have_messages<M: Message>(

@@ -29,6 +29,13 @@ fn must_fire(edit post: Post, letter: Letter, expected: [Letter]) {
   if firing.messages != expected { panic("{letter} consumed the wrong messages") }
 }
 
+fn fire_pair(edit post: Post, to: Int, serial: Int) {
+  first = Letter { to, serial }
+  last = Letter { to: to + 1, serial }
+  must_queue(edit post, first)
+  must_fire(edit post, last, [first, last])
+}
+
 fn deep_queue() {
   var post = Post.new([pair(0)])
   for serial in 0..2_000_000 { must_queue(edit post, Letter { to: 0, serial }) }
@@ -40,12 +47,7 @@ fn deep_queue() {
 
 fn many_reactions() {
   var post = Post.new(List.filled_by(200_000, n => pair(2 * n)))
-  for serial in 0..2_000_000 {
-    first = Letter { to: 2 * (serial % 200_000), serial }
-    last = Letter { to: first.to + 1, serial }
-    must_queue(edit post, first)
-    must_fire(edit post, last, [first, last])
-  }
+  for serial in 0..2_000_000 { fire_pair(edit post, 2 * (serial % 200_000), serial) }
 }
 
 const width = 200_000
@@ -92,11 +94,16 @@ fn busy_beside_wide() {
   wide = Reaction<Int, Int> { label: 0, mailboxes: List.filled_by(width, n => n) }
   var post = Post.new([wide, pair(shared_mailbox)])
   for to in reverse 0..late { must_queue(edit post, Letter { to, serial: 0 }) }
+  for serial in 0..1_000_000 { fire_pair(edit post, shared_mailbox, serial) }
+}
+
+// Nor must one whose first two mailboxes take turns to be empty, when all the rest are full.
+fn starved_wide() {
+  mailboxes = [-4, -2].list() + List.filled_by(width, n => n)
+  var post = Post.new([Reaction { label: 0, mailboxes }, pair(-4), pair(-2)])
+  for to in 0..width { must_queue(edit post, Letter { to, serial: 0 }) }
   for serial in 0..1_000_000 {
-    first = Letter { to: shared_mailbox, serial }
-    last = Letter { to: shared_mailbox + 1, serial }
-    must_queue(edit post, first)
-    must_fire(edit post, last, [first, last])
+    fire_pair(edit post, if serial % 2 == 0 { -4 } else { -2 }, serial)
   }
 }
 
@@ -124,5 +131,6 @@ fn main() {
   timed("4 million sends, among 200,000 reactions", many_reactions)
   timed("6 reactions on 200,000 mailboxes, filled in 6 orders", wide_reactions)
   timed("2 million sends, beside a wide reaction that's nearly full", busy_beside_wide)
+  timed("2 million sends, beside a wide reaction that's starved", starved_wide)
   timed("2 million left over, in 200,000 mailboxes", many_leftovers)
 }
