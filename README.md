@@ -69,7 +69,7 @@ known. They assume that your `mailbox` method returns, and that Stet's own colle
 - No message is lost, used twice or overtaken. After any series of sends, what was consumed from a
   mailbox, followed by what's still waiting there, is exactly what was put in it. So the firings and
   `into_waiting` together give back each message once, even if it can't be copied (proved.stet).
-- No send is refused. `new`, `send` and `into_waiting` never panic or hang, unless memory runs out
+- No send is refused, and no call in the table panics or hangs, unless memory runs out
   (proved.stet).
 - A send fires exactly when some reaction can, and fires the first such reaction. It takes the oldest
   message from each of that reaction's mailboxes, and nothing from any other.

@@ -96,6 +96,18 @@ proof fn one_from_each<M: Message>(messages: [M], named: [M.Mailbox], mailbox: M
   }
 }
 
+// Looks into a mailbox in both of the ways that a user can.
+pub fn look_into<Label: Copy + Owned, M: Message + Copy>(
+  joins: Joins<Label, M>,
+  mailbox: M.Mailbox,
+) -> (Size, List<M>) {
+  // What the two calls claim for themselves would still hold if they gave up on a long queue.
+  claim never panics
+  claim terminates
+
+  (joins.waiting_count(mailbox), joins.waiting(mailbox))
+}
+
 // A claim about calls can't see into an unknown `mailbox` method, so the next one needs a real
 // type.
 pub data Letter { to: Int, serial: Int }
