@@ -9,6 +9,7 @@ pub module
 must only panic explicitly
 
 import ./reactions { ReactionTable, are_distinct, is_first_problem, is_well_formed }
+import ./store { Store }
 
 // A message says which mailbox it belongs in, so a sender can't put it in the wrong one. `Mailbox`
 // is usually a variant with a case for each of the message's cases.
@@ -26,7 +27,7 @@ pub data Firing<Label: Owned, M: Owned> { label: Label, messages: List<M> }
 // It's unique because a copy would hold each waiting message too, so that one could be used twice.
 pub unique type Joins<Label: Copy + Owned, M: Message> {
   reactions: ReactionTable<Label, M.Mailbox>,
-  queues: Map<M.Mailbox, Deque<M>>,
+  store: Store<M>,
   // For each reaction, the position among its mailboxes where the last search for an empty one
   // stopped. The next resumes there, so filling a wide reaction doesn't keep going over full ones.
   bookmarks: List<Size>,
@@ -35,12 +36,7 @@ pub unique type Joins<Label: Copy + Owned, M: Message> {
 
   // No reaction that could fire is left waiting.
   claim every reaction in @reactions.declared() {
-    any mailbox in reaction.mailboxes { queued(@queues, mailbox).size == 0 }
-  }
-
-  // Every message is in its own mailbox.
-  claim every mailbox: M.Mailbox {
-    every message in queued(@queues, mailbox) { message.mailbox() == mailbox }
+    any mailbox in reaction.mailboxes { @store.messages_in(mailbox).size == 0 }
   }
 
 // Starts with every mailbox empty. Where reactions compete, the earliest in this list wins.
@@ -54,7 +50,7 @@ pub fn Joins.new(take declared: List<Reaction<Label, M.Mailbox>>) -> Joins<Label
   }
 
   bookmarks = List<Size>.filled(declared.size, 0)
-  Joins { reactions: ReactionTable.new(declared), queues: Map(), bookmarks }
+  Joins { reactions: ReactionTable.new(declared), store: Store.new(), bookmarks }
 }
 
 // Puts a message in its mailbox. If that lets a reaction fire, this takes the oldest message from
@@ -91,44 +87,40 @@ pub fn Joins.send(edit self, take message: M) -> Firing<Label, M>? {
   }
 
   mailbox = message.mailbox()
-  edit queue = @queues.get_or_insert(mailbox, Deque())
-  queue.push_back(message)
-  prove every each: M.Mailbox {
-    identical(queued(@queues, each), start.messages_with(sent, each))
-  }
+  is_first = @store.add(message)
 
   // No reaction could fire before this call, so one can now only if this mailbox was empty. Firing
   // empties it again, which is why a send never fires two.
-  if queue.size > 1 { return none }
-  at = try first_ready(@reactions, @queues, edit @bookmarks, mailbox)
+  if not is_first { return none }
+  at = try first_ready(@reactions, @store, edit @bookmarks, mailbox)
   prove winner == at
   reaction = @reactions.reaction_at(at)
-  Firing { label: reaction.label, messages: take_oldest(edit @queues, reaction.mailboxes) }
+  Firing { label: reaction.label, messages: take_oldest(edit @store, reaction.mailboxes) }
 }
 
 // Returns the position of the earliest reaction that names the mailbox just filled, and can fire.
 fn first_ready<Label: Owned, M: Message>(
   table: ReactionTable<Label, M.Mailbox>,
-  queues: Map<M.Mailbox, Deque<M>>,
+  store: Store<M>,
   edit bookmarks: [Size],
   filled: M.Mailbox,
 ) -> Int? {
-  proved require queued(queues, filled).size > 0
+  proved require store.messages_in(filled).size > 0
   proved require are_in_range(bookmarks, table.declared())
   claim are_in_range(bookmarks, table.declared())
   claim result == table.declared().find_where(
-    reaction => reaction.mailboxes.has(filled) and have_messages(queues, reaction.mailboxes)
+    reaction => reaction.mailboxes.has(filled) and have_messages(store, reaction.mailboxes)
   )
 
   positions = table.naming(filled)
   for done, at in positions {
     invariant are_in_range(bookmarks, table.declared())
     invariant every earlier in positions[..done] {
-      not have_messages(queues, table.declared()[earlier].mailboxes)
+      not have_messages(store, table.declared()[earlier].mailboxes)
     }
 
     mailboxes = table.reaction_at(at).mailboxes
-    bookmarks[at] = search_for_empty(queues, mailboxes, bookmarks[at], filled) else return at
+    bookmarks[at] = search_for_empty(store, mailboxes, bookmarks[at], filled) else return at
   }
 
   none
@@ -137,22 +129,22 @@ fn first_ready<Label: Owned, M: Message>(
 // Returns none if no mailbox is empty, or else where the next search should resume. It searches
 // from the front too, or two early mailboxes that took turns to be empty would cost a lap each.
 fn search_for_empty<M: Message>(
-  queues: Map<M.Mailbox, Deque<M>>,
+  store: Store<M>,
   mailboxes: [M.Mailbox],
   bookmark: Size,
   filled: M.Mailbox,
 ) -> Size? {
   // A send examines only the reactions that name its mailbox.
   proved require mailboxes.has(filled)
-  proved require queued(queues, filled).size > 0
+  proved require store.messages_in(filled).size > 0
   proved require bookmark < mailboxes.size
-  claim (result is none) == have_messages(queues, mailboxes)
+  claim (result is none) == have_messages(store, mailboxes)
   claim if result is some(at) { at < mailboxes.size }
 
   var at = bookmark
   for front, mailbox in mailboxes {
-    if is_empty(queues, mailbox, filled) { return at }
-    if at != front and is_empty(queues, mailboxes[at], filled) { return at }
+    if is_empty(store, mailbox, filled) { return at }
+    if at != front and is_empty(store, mailboxes[at], filled) { return at }
     at = if at + 1 < mailboxes.size { at + 1 } else { 0 }
   }
 
@@ -160,44 +152,41 @@ fn search_for_empty<M: Message>(
 }
 
 // The mailbox that was just filled doesn't have to be looked up.
-fn is_empty<M: Message>(
-  queues: Map<M.Mailbox, Deque<M>>,
-  mailbox: M.Mailbox,
-  filled: M.Mailbox,
-) -> Bool {
-  proved require queued(queues, filled).size > 0
-  claim result == (queued(queues, mailbox).size == 0)
+fn is_empty<M: Message>(store: Store<M>, mailbox: M.Mailbox, filled: M.Mailbox) -> Bool {
+  proved require store.messages_in(filled).size > 0
+  claim result == (store.messages_in(mailbox).size == 0)
 
-  mailbox != filled and (queues.get(mailbox)?.is_empty() else true)
+  mailbox != filled and store.count(mailbox) == 0
 }
 
-fn take_oldest<M: Message>(
-  edit queues: Map<M.Mailbox, Deque<M>>,
-  mailboxes: [M.Mailbox],
-) -> List<M> {
-  proved require are_distinct(mailboxes) and have_messages(queues, mailboxes)
+fn take_oldest<M: Message>(edit store: Store<M>, mailboxes: [M.Mailbox]) -> List<M> {
+  proved require are_distinct(mailboxes) and have_messages(store, mailboxes)
   claim result.size == mailboxes.size
   claim every i, mailbox in mailboxes {
-    identical([result[i]] + queued(queues, mailbox), queued(old queues, mailbox))
+    identical([result[i]] + store.messages_in(mailbox), (old store).messages_in(mailbox))
   }
 
   claim every mailbox: M.Mailbox {
-    mailboxes.has(mailbox) or identical(queued(queues, mailbox), queued(old queues, mailbox))
+    mailboxes.has(mailbox)
+      or identical(store.messages_in(mailbox), (old store).messages_in(mailbox))
   }
 
   var messages = List<M>()
   for done, named in mailboxes {
     invariant messages.size == done
     invariant every i in 0..done {
-      identical([messages[i]] + queued(queues, mailboxes[i]), queued(old queues, mailboxes[i]))
+      identical(
+        [messages[i]] + store.messages_in(mailboxes[i]),
+        (old store).messages_in(mailboxes[i]),
+      )
     }
 
     invariant every mailbox: M.Mailbox {
       mailboxes[..done].has(mailbox)
-        or identical(queued(queues, mailbox), queued(old queues, mailbox))
+        or identical(store.messages_in(mailbox), (old store).messages_in(mailbox))
     }
 
-    messages.push(queues[named].pop_front() else panic("a ready reaction's mailbox has a message"))
+    messages.push(store.take_oldest(named))
   }
 
   messages
@@ -206,15 +195,14 @@ fn take_oldest<M: Message>(
 pub fn Joins.waiting_count(self, mailbox: M.Mailbox) -> Size {
   claim result == @messages_in(mailbox).size
 
-  @queues.get(mailbox)?.size else 0
+  @store.count(mailbox)
 }
 
 // Returns copies of the messages that are waiting in a mailbox, oldest first.
 pub fn Joins.waiting<Label: Copy + Owned, M: Message + Copy>(self, mailbox: M.Mailbox) -> List<M> {
   claim identical(result, @messages_in(mailbox))
 
-  queue = @queues.get(mailbox) else return []
-  queue.map(message => message)
+  @store.list(mailbox)
 }
 
 // Ends the mailboxes, and returns the messages that no firing consumed, even if they can't be
@@ -227,22 +215,7 @@ pub fn Joins.into_waiting(take self) -> List<M> {
 
   claim are_grouped(result)
 
-  spec queues = @queues
-  spec var done = 0
-  var messages = List<M>()
-  for _, queue in take @queues {
-    invariant every each: M.Mailbox {
-      identical(
-        addressed_to(messages, each),
-        if queues.position(each) is some(at) and at < done { queued(queues, each) } else { [] },
-      )
-    }
-
-    messages.append(queue.into_list())
-    spec done += 1
-  }
-
-  messages
+  (take @store).into_list()
 }
 
 // The claims above are written in terms of these definitions, which are never compiled.
@@ -250,11 +223,11 @@ pub fn Joins.into_waiting(take self) -> List<M> {
 pub spec fn Joins.declared(self) -> [Reaction<Label, M.Mailbox>] { @reactions.declared() }
 
 // The messages that are waiting in a mailbox, oldest first.
-pub spec fn Joins.messages_in(self, mailbox: M.Mailbox) -> [M] { queued(@queues, mailbox) }
+pub spec fn Joins.messages_in(self, mailbox: M.Mailbox) -> [M] { @store.messages_in(mailbox) }
 
 // The same, once a message has arrived and before anything fires.
 pub spec fn Joins.messages_with(self, sent: M, mailbox: M.Mailbox) -> [M] {
-  if sent.mailbox() == mailbox { @messages_in(mailbox) + [sent] } else { @messages_in(mailbox) }
+  @store.messages_with(sent, mailbox)
 }
 
 // The position of the earliest reaction that can fire once a message has arrived.
@@ -289,13 +262,6 @@ spec fn are_in_range<Label: Owned, Mailbox: Owned>(
     and every at, reaction in declared { bookmarks[at] < reaction.mailboxes.size }
 }
 
-spec fn have_messages<M: Message>(
-  queues: Map<M.Mailbox, Deque<M>>,
-  mailboxes: [M.Mailbox],
-) -> Bool {
-  every mailbox in mailboxes { queued(queues, mailbox).size > 0 }
-}
-
-spec fn queued<M: Message>(queues: Map<M.Mailbox, Deque<M>>, mailbox: M.Mailbox) -> [M] {
-  if queues.get(mailbox) is some(queue) { queue.items() } else { [] }
+spec fn have_messages<M: Message>(store: Store<M>, mailboxes: [M.Mailbox]) -> Bool {
+  every mailbox in mailboxes { store.messages_in(mailbox).size > 0 }
 }
