@@ -13,9 +13,13 @@ import ./store { Store }
 
 // A message says which mailbox it belongs in, so a sender can't put it in the wrong one. `Mailbox`
 // is usually a variant with a case for each of the message's cases.
+//
+// It may also say what its key is, such as an order number. Leave `match_key` out if none has one.
 pub trait Message: Owned {
   type Mailbox: Key + Copy + Owned
+  type MatchKey: Key + Copy + Owned = ()
   mailbox(self) -> Self.Mailbox uses nothing
+  match_key(self) -> Self.MatchKey? uses nothing { none }
 }
 
 pub type Reaction<Label: Owned, Mailbox: Owned> = reactions.Reaction<Label, Mailbox>
@@ -205,6 +209,23 @@ pub fn Joins.waiting<Label: Copy + Owned, M: Message + Copy>(self, mailbox: M.Ma
   @store.list(mailbox)
 }
 
+pub fn Joins.waiting_count_with_key(self, mailbox: M.Mailbox, key: M.MatchKey) -> Size {
+  claim result == with_key(@messages_in(mailbox), key).size
+
+  @store.count_with_key(mailbox, key)
+}
+
+// Returns copies of one key's messages in a mailbox, oldest first.
+pub fn Joins.waiting_with_key<Label: Copy + Owned, M: Message + Copy>(
+  self,
+  mailbox: M.Mailbox,
+  key: M.MatchKey,
+) -> List<M> {
+  claim identical(result, with_key(@messages_in(mailbox), key))
+
+  @store.list_with_key(mailbox, key)
+}
+
 // Ends the mailboxes, and returns the messages that no firing consumed, even if they can't be
 // copied. They're grouped by mailbox, and each mailbox's oldest comes first.
 pub fn Joins.into_waiting(take self) -> List<M> {
@@ -240,6 +261,11 @@ pub spec fn Joins.winner(self, sent: M) -> Int? {
 // The messages of a list that belong in a mailbox, in the same order.
 pub spec fn addressed_to<M: Message>(messages: [M], mailbox: M.Mailbox) -> [M] {
   messages.filter(message => message.mailbox() == mailbox)
+}
+
+// The messages of a list that have a key, in the same order.
+pub spec fn with_key<M: Message>(messages: [M], key: M.MatchKey) -> [M] {
+  messages.filter(message => message.match_key() == key)
 }
 
 // Whether each mailbox's messages are all next to each other.

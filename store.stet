@@ -1,17 +1,23 @@
 // The messages that are waiting, by mailbox. Nothing here knows about reactions.
 
-import ./joins { Message, addressed_to, are_grouped }
+import sorted { Entry }
+import ./joins { Message, addressed_to, are_grouped, with_key }
+import ./queue { Queue }
 
-pub type Store<M: Message> { queues: Map<M.Mailbox, Deque<M>> }
+pub type Store<M: Message> { queues: Map<M.Mailbox, Queue<M>>, next_serial: Int }
   // Every message is in its own mailbox.
   claim every mailbox: M.Mailbox {
     every message in queued(@queues, mailbox) { message.mailbox() == mailbox }
   }
 
+  claim every mailbox: M.Mailbox {
+    every entry in numbered(@queues, mailbox) { entry.key < @next_serial }
+  }
+
 pub fn Store.new() -> Store<M> {
   claim every mailbox: M.Mailbox { result.messages_in(mailbox).size == 0 }
 
-  Store { queues: Map() }
+  Store { queues: Map(), next_serial: 0 }
 }
 
 // Returns whether the message is the only one in its mailbox.
@@ -23,9 +29,10 @@ pub fn Store.add(edit self, take message: M) -> Bool {
     identical(@messages_in(mailbox), (old self).messages_with(sent, mailbox))
   }
 
-  edit queue = @queues.get_or_insert(message.mailbox(), Deque())
-  queue.push_back(message)
-  queue.size == 1
+  edit queue = @queues.get_or_insert_by(message.mailbox(), () => Queue.new())
+  queue.push(message, @next_serial)
+  @next_serial += 1
+  queue.count() == 1
 }
 
 pub fn Store.take_oldest(edit self, mailbox: M.Mailbox) -> M {
@@ -35,20 +42,35 @@ pub fn Store.take_oldest(edit self, mailbox: M.Mailbox) -> M {
     other == mailbox or identical(@messages_in(other), (old self).messages_in(other))
   }
 
-  @queues[mailbox].pop_front() else panic("a ready reaction's mailbox has a message")
+  @queues[mailbox].take_oldest()
 }
 
 pub fn Store.count(self, mailbox: M.Mailbox) -> Size {
   claim result == @messages_in(mailbox).size
 
-  @queues.get(mailbox)?.size else 0
+  @queues.get(mailbox)?.count() else 0
 }
 
 pub fn Store.list<M: Message + Copy>(self, mailbox: M.Mailbox) -> List<M> {
   claim identical(result, @messages_in(mailbox))
 
-  queue = @queues.get(mailbox) else return []
-  queue.map(message => message)
+  @queues.get(mailbox)?.list() else []
+}
+
+pub fn Store.count_with_key(self, mailbox: M.Mailbox, key: M.MatchKey) -> Size {
+  claim result == with_key(@messages_in(mailbox), key).size
+
+  @queues.get(mailbox)?.count_with_key(key) else 0
+}
+
+pub fn Store.list_with_key<M: Message + Copy>(
+  self,
+  mailbox: M.Mailbox,
+  key: M.MatchKey,
+) -> List<M> {
+  claim identical(result, with_key(@messages_in(mailbox), key))
+
+  @queues.get(mailbox)?.list_with_key(key) else []
 }
 
 pub fn Store.into_list(take self) -> List<M> {
@@ -86,6 +108,13 @@ pub spec fn Store.messages_with(self, sent: M, mailbox: M.Mailbox) -> [M] {
   if sent.mailbox() == mailbox { @messages_in(mailbox) + [sent] } else { @messages_in(mailbox) }
 }
 
-spec fn queued<M: Message>(queues: Map<M.Mailbox, Deque<M>>, mailbox: M.Mailbox) -> [M] {
+spec fn queued<M: Message>(queues: Map<M.Mailbox, Queue<M>>, mailbox: M.Mailbox) -> [M] {
   if queues.get(mailbox) is some(queue) { queue.items() } else { [] }
+}
+
+spec fn numbered<M: Message>(
+  queues: Map<M.Mailbox, Queue<M>>,
+  mailbox: M.Mailbox,
+) -> [Entry<Int, M>] {
+  if queues.get(mailbox) is some(queue) { queue.entries() } else { [] }
 }

@@ -1,0 +1,106 @@
+// One mailbox's messages, oldest first, with an index by key.
+
+import sorted { Entry, SortedMap }
+import ./joins { Message, with_key }
+
+// A message with a key may leave from the middle, so it's filed under its serial, which counts the
+// sends before it. So is any that arrives behind one. Without keys, only `plain` is ever used.
+pub type Queue<M: Message> {
+  plain: Deque<M>,  // These are all older than the numbered ones.
+  numbered: SortedMap<Int, M>,
+  serials: Map<M.MatchKey, Deque<Int>>,
+}
+  claim @numbered.is_valid()
+  claim every message in @plain.items() { message.match_key() is none }
+
+  // The index has just each key's messages, in order, and keeps nothing for a key that has gone.
+  claim every key: M.MatchKey {
+    indexed(@serials, key) == serials_among(@numbered.entries(), key)
+  }
+  claim every _, serials in @serials { serials.size > 0 }
+
+pub fn Queue.new() -> Queue<M> {
+  claim result.items().size == 0
+
+  Queue { plain: Deque(), numbered: SortedMap.new(), serials: Map() }
+}
+
+pub fn Queue.push(edit self, take message: M, serial: Int) {
+  proved require every entry in @entries() { entry.key < serial }
+  claim identical(@items(), (old self).items() + [old message])
+
+  if message.match_key() is some(key) {
+    @serials.get_or_insert(key, Deque()).push_back(serial)
+  } else if @numbered.is_empty() {
+    @plain.push_back(message)
+    return
+  }
+
+  _ = @numbered.put(serial, message)
+}
+
+pub fn Queue.take_oldest(edit self) -> M {
+  proved require @items().size > 0
+  claim identical([result] + @items(), (old self).items())
+
+  if @plain.pop_front() is some(message) { return message }
+  oldest = @numbered.pop_first() else panic("the queue has a message")
+  if oldest.value.match_key() is some(key) { _ = take_serial(edit @serials, key) }
+  oldest.value
+}
+
+// Removes a key's oldest serial from the index.
+fn take_serial<K: Key + Owned>(edit index: Map<K, Deque<Int>>, key: K) -> Int {
+  edit serials = index.get(key) else panic("a waiting message's key is in the index")
+  serial = serials.pop_front() else panic("a key in the index has a message")
+  if serials.is_empty() { index.swap_remove(key) }
+  serial
+}
+
+pub fn Queue.count(self) -> Size {
+  claim result == @items().size
+
+  @plain.size + @numbered.size
+}
+
+pub fn Queue.count_with_key(self, key: M.MatchKey) -> Size {
+  claim result == with_key(@items(), key).size
+
+  @serials.get(key)?.size else 0
+}
+
+pub fn Queue.list<M: Message + Copy>(self) -> List<M> {
+  claim identical(result, @items())
+
+  @plain.map(message => message) + @numbered.values()
+}
+
+pub fn Queue.list_with_key<M: Message + Copy>(self, key: M.MatchKey) -> List<M> {
+  claim identical(result, with_key(@items(), key))
+
+  serials = @serials.get(key) else return []
+  serials.map(serial => @numbered.get(serial) else panic("the index has only waiting messages"))
+}
+
+pub fn Queue.into_list(take self) -> List<M> {
+  claim identical(result, (old self).items())
+
+  var messages = (take @plain).into_list(), rest = take @numbered
+  while rest.pop_first() is some(entry) { messages.push(entry.value) }
+  messages
+}
+
+// The claims above are written in terms of these definitions, which are never compiled.
+
+pub spec fn Queue.items(self) -> [M] { @plain.items() + @entries().map(entry => entry.value) }
+
+// The numbered messages, with their serials. Every message that has a key is among them.
+pub spec fn Queue.entries(self) -> [Entry<Int, M>] { @numbered.entries() }
+
+spec fn serials_among<M: Message>(entries: [Entry<Int, M>], key: M.MatchKey) -> [Int] {
+  entries.filter(entry => entry.value.match_key() == key).map(entry => entry.key)
+}
+
+spec fn indexed<K: Key + Owned>(index: Map<K, Deque<Int>>, key: K) -> [Int] {
+  if index.get(key) is some(serials) { serials.items() } else { [] }
+}
