@@ -196,6 +196,25 @@ fn take_oldest<M: Message>(edit store: Store<M>, mailboxes: [M.Mailbox]) -> List
   messages
 }
 
+// Takes back all of a key's waiting messages, from every mailbox, in the order that they were sent.
+// Nothing fires, and the key can be used again.
+pub fn Joins.withdraw(edit self, key: M.MatchKey) -> List<M> {
+  claim identical(@declared(), (old self).declared())
+
+  // Each mailbox gives up just that key's messages, and the others keep their order.
+  claim every mailbox: M.Mailbox {
+    identical(addressed_to(result, mailbox), with_key((old self).messages_in(mailbox), key))
+  }
+
+  claim every mailbox: M.Mailbox {
+    identical(@messages_in(mailbox), without_key((old self).messages_in(mailbox), key))
+  }
+
+  var messages = List<M>()
+  for entry in take @store.withdraw(key) { messages.push(entry.value) }
+  messages
+}
+
 pub fn Joins.waiting_count(self, mailbox: M.Mailbox) -> Size {
   claim result == @messages_in(mailbox).size
 
@@ -266,6 +285,11 @@ pub spec fn addressed_to<M: Message>(messages: [M], mailbox: M.Mailbox) -> [M] {
 // The messages of a list that have a key, in the same order.
 pub spec fn with_key<M: Message>(messages: [M], key: M.MatchKey) -> [M] {
   messages.filter(message => message.match_key() == key)
+}
+
+// The rest of them.
+pub spec fn without_key<M: Message>(messages: [M], key: M.MatchKey) -> [M] {
+  messages.filter(message => message.match_key() != key)
 }
 
 // Whether each mailbox's messages are all next to each other.

@@ -1,7 +1,7 @@
 // One mailbox's messages, oldest first, with an index by key.
 
 import sorted { Entry, SortedMap }
-import ./joins { Message, with_key }
+import ./joins { Message, with_key, without_key }
 
 // A message with a key may leave from the middle, so it's filed under its serial, which counts the
 // sends before it. So is any that arrives behind one. Without keys, only `plain` is ever used.
@@ -47,6 +47,24 @@ pub fn Queue.take_oldest(edit self) -> M {
   oldest = @numbered.pop_first() else panic("the queue has a message")
   if oldest.value.match_key() is some(key) { _ = take_serial(edit @serials, key) }
   oldest.value
+}
+
+// Returns the key's oldest message, with its serial.
+pub fn Queue.take_with_key(edit self, key: M.MatchKey) -> Entry<Int, M> {
+  proved require with_key(@items(), key).size > 0
+
+  serial = take_serial(edit @serials, key)
+  message = @numbered.remove(serial) else panic("the index has only waiting messages")
+  Entry { key: serial, value: message }
+}
+
+pub fn Queue.withdraw(edit self, key: M.MatchKey) -> List<Entry<Int, M>> {
+  claim identical(result.map(entry => entry.value), with_key((old self).items(), key))
+  claim identical(@items(), without_key((old self).items(), key))
+
+  var withdrawn = List<Entry<Int, M>>()
+  for _ in 0..@count_with_key(key) { withdrawn.push(@take_with_key(key)) }
+  withdrawn
 }
 
 // Removes a key's oldest serial from the index.

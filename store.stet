@@ -1,10 +1,14 @@
 // The messages that are waiting, by mailbox. Nothing here knows about reactions.
 
 import sorted { Entry }
-import ./joins { Message, addressed_to, are_grouped, with_key }
+import ./joins { Message, addressed_to, are_grouped, with_key, without_key }
 import ./queue { Queue }
 
-pub type Store<M: Message> { queues: Map<M.Mailbox, Queue<M>>, next_serial: Int }
+pub type Store<M: Message> {
+  queues: Map<M.Mailbox, Queue<M>>,
+  holders: Map<M.MatchKey, Set<M.Mailbox>>,  // The mailboxes that each key has messages in.
+  next_serial: Int,
+}
   // Every message is in its own mailbox.
   claim every mailbox: M.Mailbox {
     every message in queued(@queues, mailbox) { message.mailbox() == mailbox }
@@ -17,7 +21,7 @@ pub type Store<M: Message> { queues: Map<M.Mailbox, Queue<M>>, next_serial: Int 
 pub fn Store.new() -> Store<M> {
   claim every mailbox: M.Mailbox { result.messages_in(mailbox).size == 0 }
 
-  Store { queues: Map(), next_serial: 0 }
+  Store { queues: Map(), holders: Map(), next_serial: 0 }
 }
 
 // Returns whether the message is the only one in its mailbox.
@@ -29,7 +33,9 @@ pub fn Store.add(edit self, take message: M) -> Bool {
     identical(@messages_in(mailbox), (old self).messages_with(sent, mailbox))
   }
 
-  edit queue = @queues.get_or_insert_by(message.mailbox(), () => Queue.new())
+  mailbox = message.mailbox()
+  if message.match_key() is some(key) { @holders.get_or_insert(key, Set()).add(mailbox) }
+  edit queue = @queues.get_or_insert_by(mailbox, () => Queue.new())
   queue.push(message, @next_serial)
   @next_serial += 1
   queue.count() == 1
@@ -42,7 +48,43 @@ pub fn Store.take_oldest(edit self, mailbox: M.Mailbox) -> M {
     other == mailbox or identical(@messages_in(other), (old self).messages_in(other))
   }
 
-  @queues[mailbox].take_oldest()
+  edit queue = @queues[mailbox]
+  message = queue.take_oldest()
+  if message.match_key() is some(key) and queue.count_with_key(key) == 0 {
+    remove_holder(edit @holders, key, mailbox)
+  }
+
+  message
+}
+
+fn remove_holder<K: Key + Owned, Mailbox: Key + Owned>(
+  edit holders: Map<K, Set<Mailbox>>,
+  key: K,
+  mailbox: Mailbox,
+) {
+  edit mailboxes = holders.get(key) else panic("a mailbox held the key")
+  mailboxes.swap_remove(mailbox)
+  if mailboxes.is_empty() { _ = holders.swap_remove(key) }
+}
+
+// Returns all of a key's messages with their serials, in the order that they were added.
+pub fn Store.withdraw(edit self, key: M.MatchKey) -> List<Entry<Int, M>> {
+  claim every mailbox: M.Mailbox {
+    identical(@messages_in(mailbox), without_key((old self).messages_in(mailbox), key))
+  }
+
+  var withdrawn = List<Entry<Int, M>>()
+  mailboxes = @holders.swap_remove(key) else return []
+  for mailbox in mailboxes {
+    edit queue = @queues.get(mailbox) else panic("the mailbox holds the key")
+    withdrawn.append(queue.withdraw(key))
+
+    // A mailbox may be picked by its messages' key, and then it has to go when the key does.
+    if queue.count() == 0 { _ = @queues.swap_remove(mailbox) }
+  }
+
+  withdrawn.sort_by(entry => entry.key)
+  withdrawn
 }
 
 pub fn Store.count(self, mailbox: M.Mailbox) -> Size {

@@ -55,3 +55,21 @@ test "a reaction with no matched mailbox takes the oldest messages, whatever the
   expect words_of(orders.waiting_with_key(:payments, 'A')) == "payment A2"
   expect fire(edit orders, "parcel A") == "ship: payment 2, parcel A"
 }
+
+test "a withdrawal returns a key's messages in the order sent, and leaves the others in theirs" {
+  var orders = Orders.new([])
+  queue(edit orders, "parcel A1, payment B, payment A1, payment 1, parcel A2, payment C")
+  expect words_of(orders.withdraw('A')) == "parcel A1, payment A1, parcel A2"
+  expect orders.withdraw('A').is_empty() and orders.withdraw('Z').is_empty()
+
+  queue(edit orders, "payment A2")
+  expect words_of(orders.into_waiting()) == "payment B, payment 1, payment C, payment A2"
+}
+
+test "a message that was withdrawn can't fire, and one that fired can't be withdrawn" {
+  var orders = Orders.new([Reaction { label: "ship", mailboxes: [:payments, :parcels] }])
+  queue(edit orders, "payment A1, payment A2")
+  expect fire(edit orders, "parcel A1") == "ship: payment A1, parcel A1"
+  expect words_of(orders.withdraw('A')) == "payment A2"
+  queue(edit orders, "parcel A2")
+}
