@@ -3,6 +3,21 @@
 // Fires when a message is waiting in each of its mailboxes. Two reactions may share a label.
 pub data Reaction<Label: Owned, Mailbox: Owned> { label: Label, mailboxes: List<Mailbox> }
 
+// A reaction whose messages from its matched mailboxes must all have the same key.
+pub data KeyedReaction<Label: Owned, Mailbox: Owned> {
+  label: Label,
+  mailboxes: List<Marked<Mailbox>>,
+}
+
+// A mailbox is marked as it's named, so a reaction can't mark one that it doesn't name.
+pub type Marked<Mailbox: Owned> = matched(Mailbox) | unmatched(Mailbox)
+
+pub fn Marked.mailbox<Mailbox: Copy + Owned>(self) -> Mailbox {
+  match self {
+    :matched(mailbox) | :unmatched(mailbox) => mailbox
+  }
+}
+
 // Each case holds the position of the reaction in the list that was given, counting from 0.
 pub type BadReaction =
   // It would always be able to fire, so no call could ever return.
@@ -19,15 +34,21 @@ BadReaction is Shown {
   }
 }
 
-// The list is private so that a send can only read a reaction through `reaction_at`, which a claim
-// in proved.stet limits. Another method that read the list would get around that claim.
+// The lists are private so that a send can only read a reaction through `reaction_at` and
+// `matched_at`, which claims in proved.stet limit. Another method that read them would get around
+// those claims.
 pub type ReactionTable<Label: Owned, Mailbox: Key + Copy + Owned> {
   reactions: List<Reaction<Label, Mailbox>>,
   positions: Map<Mailbox, List<Int>>,
+  matched: List<Set<Mailbox>>,
 }
   claim every reaction in @reactions { is_well_formed(reaction.mailboxes) }
   claim every mailbox: Mailbox {
     lists_those_naming(positions_of(@positions, mailbox), @reactions, mailbox)
+  }
+
+  claim @matched.size == @reactions.size and every at, reaction in @reactions {
+    every mailbox in @matched[at] { reaction.mailboxes.has(mailbox) }
   }
 
 // Fails on the first reaction that names no mailbox, or names one twice.
@@ -37,6 +58,9 @@ pub fn ReactionTable.new(
   claim succeeds == every reaction in old declared { is_well_formed(reaction.mailboxes) }
   claim if succeeds { identical(result.declared(), old declared) }
   claim if fails problem { is_first_problem(problem, old declared) }
+  claim if succeeds {
+    every at in 0..(old declared).size { result.matched_in(at).size == 0 }
+  }
 
   var positions = Map<Mailbox, List<Int>>()
   for at, reaction in declared {
@@ -49,7 +73,34 @@ pub fn ReactionTable.new(
     add_position(edit positions, reaction.mailboxes, at)
   }
 
-  ReactionTable { reactions: declared, positions }
+  matched = List.filled(declared.size, Set<Mailbox>())
+  ReactionTable { reactions: declared, positions, matched }
+}
+
+// Fails as `new` would, whichever way the mailboxes are marked.
+pub fn ReactionTable.with_keys<Label: Copy + Owned, Mailbox: Key + Copy + Owned>(
+  declared: [KeyedReaction<Label, Mailbox>],
+) -> ReactionTable<Label, Mailbox> fails BadReaction {
+  var table = ReactionTable<Label, Mailbox>.new(declared.map(without_marks))
+  table.matched = declared.map(matched_by)
+  table
+}
+
+fn without_marks<Label: Copy + Owned, Mailbox: Copy + Owned>(
+  reaction: KeyedReaction<Label, Mailbox>,
+) -> Reaction<Label, Mailbox> {
+  Reaction { label: reaction.label, mailboxes: reaction.mailboxes.map(marked => marked.mailbox()) }
+}
+
+fn matched_by<Label: Owned, Mailbox: Key + Copy + Owned>(
+  reaction: KeyedReaction<Label, Mailbox>,
+) -> Set<Mailbox> {
+  var matched = Set<Mailbox>()
+  for marked in reaction.mailboxes {
+    if marked is :matched(mailbox) { matched.add(mailbox) }
+  }
+
+  matched
 }
 
 // Returns the positions in `declared` of the reactions that name a mailbox, in order.
@@ -64,6 +115,14 @@ pub fn ReactionTable.reaction_at(self, at: Int) -> read Reaction<Label, Mailbox>
   claim identical(result, @declared()[at])
 
   @reactions[at]
+}
+
+// Returns the mailboxes that a reaction marks as matched, in the order that it names them.
+pub fn ReactionTable.matched_at(self, at: Int) -> read Set<Mailbox> {
+  proved require 0 <= at < @declared().size
+  claim identical(result, @matched_in(at))
+
+  @matched[at]
 }
 
 fn add_position<Mailbox: Key + Copy + Owned>(
@@ -104,6 +163,12 @@ fn has_repeat<Mailbox: Key + Copy + Owned>(mailboxes: [Mailbox]) -> Bool {
 // The claims above are written in terms of these definitions, which are never compiled.
 
 pub spec fn ReactionTable.declared(self) -> [Reaction<Label, Mailbox>] { @reactions }
+
+pub spec fn ReactionTable.matched_in(self, at: Int) -> Set<Mailbox> {
+  require 0 <= at < @declared().size
+
+  @matched[at]
+}
 
 pub spec fn is_well_formed<Mailbox: Key>(mailboxes: [Mailbox]) -> Bool {
   mailboxes.size > 0 and are_distinct(mailboxes)

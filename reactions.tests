@@ -27,6 +27,32 @@ test "the first bad reaction is the one that's reported" {
   expect table_of(["", "aa"]) fails :names_no_mailbox(0)
 }
 
+// The same, where a capital letter is a matched mailbox.
+fn keyed_table_of(words: [Str]) -> ReactionTable<Text, Char> {
+  ReactionTable.with_keys(words.map(word => KeyedReaction<Text, Char> {
+    label: word,
+    mailboxes: word.chars.map(letter => if letter is 'A'..='Z' {
+      Marked.matched(letter.lower_ascii())
+    } else {
+      Marked.unmatched(letter)
+    }),
+  }))
+}
+
+test "each reaction marks its own mailboxes: none, one, some or all" {
+  reactions = keyed_table_of(["ab", "aB", "CbA", "AB"])
+  expect List.filled_by(4, at => reactions.matched_at(at).keys())
+    == [[], ['b'], ['c', 'a'], ['a', 'b']]
+
+  expect reactions.reaction_at(2).mailboxes == ['c', 'b', 'a']
+  expect reactions.naming('a') == [0, 1, 2, 3]
+}
+
+test "a keyed reaction is refused as any other is, however its mailboxes are marked" {
+  expect keyed_table_of(["AB", ""]) fails :names_no_mailbox(1)
+  expect keyed_table_of(["AB", each("AA", "Aba", "aA", "Baa")]) fails :repeats_a_mailbox(1)
+}
+
 expect "{BadReaction.names_no_mailbox(1)}" == "the reaction at index 1 names no mailbox"
 
 expect "{BadReaction.repeats_a_mailbox(0)}"
