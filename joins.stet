@@ -1,5 +1,5 @@
 // Join patterns: typed mailboxes, with reactions that fire once a message is waiting in every
-// mailbox that they name.
+// mailbox that they name. A reaction can also insist that some of those messages have the same key.
 //
 // Nothing here waits, starts a task or runs a handler. A send returns the firing that it caused, if
 // any, and you act on that.
@@ -8,6 +8,7 @@ pub module
 
 must only panic explicitly
 
+import ./lines { Lines }
 import ./reactions { ReactionTable, are_distinct, is_first_problem, is_well_formed }
 import ./store { Store }
 
@@ -23,6 +24,8 @@ pub trait Message: Owned {
 }
 
 pub type Reaction<Label: Owned, Mailbox: Owned> = reactions.Reaction<Label, Mailbox>
+pub type KeyedReaction<Label: Owned, Mailbox: Owned> = reactions.KeyedReaction<Label, Mailbox>
+pub type Marked<Mailbox: Owned> = reactions.Marked<Mailbox>
 pub type BadReaction = reactions.BadReaction
 
 // Has one message for each mailbox of the reaction that fired, in the order that it names them.
@@ -32,16 +35,15 @@ pub data Firing<Label: Owned, M: Owned> { label: Label, messages: List<M> }
 pub unique type Joins<Label: Copy + Owned, M: Message> {
   reactions: ReactionTable<Label, M.Mailbox>,
   store: Store<M>,
+  lines: Lines<M.MatchKey, M.Mailbox>,
   // For each reaction, the position among its mailboxes where the last search for an empty one
   // stopped. The next resumes there, so filling a wide reaction doesn't keep going over full ones.
   bookmarks: List<Size>,
 }
   claim are_in_range(@bookmarks, @reactions.declared())
 
-  // No reaction that could fire is left waiting.
-  claim every reaction in @reactions.declared() {
-    any mailbox in reaction.mailboxes { @store.messages_in(mailbox).size == 0 }
-  }
+  // No reaction that could fire is left waiting, for any key.
+  claim every at in 0..@reactions.declared().size { not can_fire(@reactions, @store, at) }
 
 // Starts with every mailbox empty. Where reactions compete, the earliest in this list wins.
 pub fn Joins.new(take declared: List<Reaction<Label, M.Mailbox>>) -> Joins<Label, M>
@@ -53,17 +55,31 @@ pub fn Joins.new(take declared: List<Reaction<Label, M.Mailbox>>) -> Joins<Label
     every mailbox: M.Mailbox { result.messages_in(mailbox).size == 0 }
   }
 
-  bookmarks = List<Size>.filled(declared.size, 0)
-  Joins { reactions: ReactionTable.new(declared), store: Store.new(), bookmarks }
+  start_empty(ReactionTable.new(declared))
+}
+
+// The same, for reactions that mark each of their mailboxes as `:matched` or `:unmatched`.
+pub fn Joins.with_keys(declared: [KeyedReaction<Label, M.Mailbox>]) -> Joins<Label, M>
+    fails BadReaction {
+  start_empty(ReactionTable.with_keys(declared))
+}
+
+fn start_empty<Label: Copy + Owned, M: Message>(
+  take table: ReactionTable<Label, M.Mailbox>,
+) -> Joins<Label, M> {
+  bookmarks = List<Size>.filled(table.count(), 0)
+  Joins { reactions: table, store: Store.new(), lines: Lines.new(), bookmarks }
 }
 
 // Puts a message in its mailbox. If that lets a reaction fire, this takes the oldest message from
-// each of the reaction's mailboxes and returns them. The caller then has the only copy.
+// each of the reaction's mailboxes and returns them. The caller then has the only copy. From the
+// matched mailboxes it takes the oldest with one key, which is the key that was complete first.
 pub fn Joins.send(edit self, take message: M) -> Firing<Label, M>? {
   spec start = old self
   spec sent = old message
   spec winner = start.winner(sent)
   spec named = if winner is some(at) { start.declared()[at].mailboxes[..] } else { [] }
+  spec matched = if winner is some(at) { start.matched_in(at).keys() } else { [] }
 
   claim identical(@declared(), start.declared())
 
@@ -73,10 +89,14 @@ pub fn Joins.send(edit self, take message: M) -> Firing<Label, M>? {
     identical(firing.label, start.declared()[at].label)
   }
 
-  // The firing has the oldest message of each mailbox that the winner names, and the rest stay.
+  // The firing has the oldest message of each unmatched mailbox, and the rest stay.
   claim if result is some(firing) {
     firing.messages.size == named.size and every i, mailbox in named {
-      identical([firing.messages[i]] + @messages_in(mailbox), start.messages_with(sent, mailbox))
+      matched.has(mailbox)
+        or identical(
+          [firing.messages[i]] + @messages_in(mailbox),
+          start.messages_with(sent, mailbox),
+        )
     }
   }
 
@@ -91,38 +111,74 @@ pub fn Joins.send(edit self, take message: M) -> Firing<Label, M>? {
   }
 
   mailbox = message.mailbox()
-  is_first = @store.add(message)
+  key = message.match_key()
 
-  // No reaction could fire before this call, so one can now only if this mailbox was empty. Firing
-  // empties it again, which is why a send never fires two.
-  if not is_first { return none }
-  at = try first_ready(@reactions, @store, edit @bookmarks, mailbox)
-  prove winner == at
-  reaction = @reactions.reaction_at(at)
-  Firing { label: reaction.label, messages: take_oldest(edit @store, reaction.mailboxes) }
+  // No reaction could fire before this call, so one can now only if this mailbox had no message, or
+  // none with this key. Firing then takes this one, which is why a send never fires two.
+  if not @store.add(message) { return none }
+  if key is some(arrived) { line_up(@reactions, @store, edit @lines, mailbox, arrived) }
+  at = try first_ready(@reactions, @store, @lines, edit @bookmarks, mailbox)
+  messages = take_messages(@reactions, edit @store, edit @lines, at)
+  Firing { label: @reactions.reaction_at(at).label, messages }
+}
+
+// Puts a key in line for each reaction that its first message in a mailbox has made it complete
+// for.
+fn line_up<Label: Owned, M: Message>(
+  table: ReactionTable<Label, M.Mailbox>,
+  store: Store<M>,
+  edit lines: Lines<M.MatchKey, M.Mailbox>,
+  filled: M.Mailbox,
+  key: M.MatchKey,
+) {
+  turn = store.oldest_serial(filled, key) else panic("the message was just added")
+  for at in table.naming(filled) {
+    matched = table.matched_at(at)
+    start = matched.position(filled) else continue
+    if is_complete(store, matched, start, key) { lines.join(at, key, turn, matched) }
+  }
+}
+
+// It searches outward from the mailbox that was just filled, and stops at the nearest one that
+// lacks the key. So filling n mailboxes takes about n log n steps in any order, with no bookmark
+// per key.
+fn is_complete<M: Message>(
+  store: Store<M>,
+  matched: Set<M.Mailbox>,
+  start: Size,
+  key: M.MatchKey,
+) -> Bool {
+  for distance in 1..matched.size {
+    for at in [start - distance, start + distance] {
+      if 0 <= at < matched.size and store.count_with_key(matched.key_at(at), key) == 0 {
+        return false
+      }
+    }
+  }
+
+  true
 }
 
 // Returns the position of the earliest reaction that names the mailbox just filled, and can fire.
 fn first_ready<Label: Owned, M: Message>(
   table: ReactionTable<Label, M.Mailbox>,
   store: Store<M>,
+  lines: Lines<M.MatchKey, M.Mailbox>,
   edit bookmarks: [Size],
   filled: M.Mailbox,
 ) -> Int? {
   proved require store.messages_in(filled).size > 0
   proved require are_in_range(bookmarks, table.declared())
   claim are_in_range(bookmarks, table.declared())
-  claim result == table.declared().find_where(
-    reaction => reaction.mailboxes.has(filled) and have_messages(store, reaction.mailboxes)
-  )
+  claim result == range_list(0, table.declared().size)
+    .find_where(at => table.declared()[at].mailboxes.has(filled) and can_fire(table, store, at))
 
   positions = table.naming(filled)
   for done, at in positions {
     invariant are_in_range(bookmarks, table.declared())
-    invariant every earlier in positions[..done] {
-      not have_messages(store, table.declared()[earlier].mailboxes)
-    }
+    invariant every earlier in positions[..done] { not can_fire(table, store, earlier) }
 
+    if not table.matched_at(at).is_empty() and lines.first(at) is none { continue }
     mailboxes = table.reaction_at(at).mailboxes
     bookmarks[at] = search_for_empty(store, mailboxes, bookmarks[at], filled) else return at
   }
@@ -163,34 +219,25 @@ fn is_empty<M: Message>(store: Store<M>, mailbox: M.Mailbox, filled: M.Mailbox) 
   mailbox != filled and store.count(mailbox) == 0
 }
 
-fn take_oldest<M: Message>(edit store: Store<M>, mailboxes: [M.Mailbox]) -> List<M> {
-  proved require are_distinct(mailboxes) and have_messages(store, mailboxes)
-  claim result.size == mailboxes.size
-  claim every i, mailbox in mailboxes {
-    identical([result[i]] + store.messages_in(mailbox), (old store).messages_in(mailbox))
-  }
+// Takes a message from each mailbox of a reaction that can fire.
+fn take_messages<Label: Owned, M: Message>(
+  table: ReactionTable<Label, M.Mailbox>,
+  edit store: Store<M>,
+  edit lines: Lines<M.MatchKey, M.Mailbox>,
+  at: Int,
+) -> List<M> {
+  proved require 0 <= at < table.declared().size and can_fire(table, store, at)
 
-  claim every mailbox: M.Mailbox {
-    mailboxes.has(mailbox)
-      or identical(store.messages_in(mailbox), (old store).messages_in(mailbox))
-  }
-
+  matched = table.matched_at(at)
+  key = copy lines.first(at)
   var messages = List<M>()
-  for done, named in mailboxes {
-    invariant messages.size == done
-    invariant every i in 0..done {
-      identical(
-        [messages[i]] + store.messages_in(mailboxes[i]),
-        (old store).messages_in(mailboxes[i]),
-      )
+  for mailbox in table.reaction_at(at).mailboxes {
+    message = store.take_oldest(mailbox, if matched.has(mailbox) { key } else { none })
+    if message.match_key() is some(taken) {
+      lines.update(mailbox, taken, store.oldest_serial(mailbox, taken))
     }
 
-    invariant every mailbox: M.Mailbox {
-      mailboxes[..done].has(mailbox)
-        or identical(store.messages_in(mailbox), (old store).messages_in(mailbox))
-    }
-
-    messages.push(store.take_oldest(named))
+    messages.push(message)
   }
 
   messages
@@ -211,7 +258,11 @@ pub fn Joins.withdraw(edit self, key: M.MatchKey) -> List<M> {
   }
 
   var messages = List<M>()
-  for entry in take @store.withdraw(key) { messages.push(entry.value) }
+  for entry in take @store.withdraw(key) {
+    @lines.update(entry.value.mailbox(), key, none)
+    messages.push(entry.value)
+  }
+
   messages
 }
 
@@ -262,6 +313,13 @@ pub fn Joins.into_waiting(take self) -> List<M> {
 
 pub spec fn Joins.declared(self) -> [Reaction<Label, M.Mailbox>] { @reactions.declared() }
 
+// The mailboxes that the reaction at a position marks as matched.
+pub spec fn Joins.matched_in(self, at: Int) -> Set<M.Mailbox> {
+  require 0 <= at < @declared().size
+
+  @reactions.matched_in(at)
+}
+
 // The messages that are waiting in a mailbox, oldest first.
 pub spec fn Joins.messages_in(self, mailbox: M.Mailbox) -> [M] { @store.messages_in(mailbox) }
 
@@ -272,9 +330,30 @@ pub spec fn Joins.messages_with(self, sent: M, mailbox: M.Mailbox) -> [M] {
 
 // The position of the earliest reaction that can fire once a message has arrived.
 pub spec fn Joins.winner(self, sent: M) -> Int? {
-  @declared().find_where(reaction => every mailbox in reaction.mailboxes {
-    @messages_with(sent, mailbox).size > 0
-  })
+  range_list(0, @declared().size).find_where(
+    at => (every mailbox in @declared()[at].mailboxes { @messages_with(sent, mailbox).size > 0 })
+      and (@matched_in(at).size == 0 or any key: M.MatchKey { @is_complete_with(sent, at, key) })
+  )
+}
+
+// Whether each of a reaction's matched mailboxes has a message with a key, once one has arrived.
+pub spec fn Joins.is_complete_with(self, sent: M, at: Int, key: M.MatchKey) -> Bool {
+  require 0 <= at < @declared().size
+
+  every mailbox in @matched_in(at) { with_key(@messages_with(sent, mailbox), key).size > 0 }
+}
+
+// Whether `taken` is the oldest of `before` with the wanted key, and `after` is all the others in
+// order. If no key is wanted, it's the oldest of all.
+pub spec fn takes_oldest<M: Message>(
+  before: [M],
+  wanted: M.MatchKey?,
+  taken: M,
+  after: [M],
+) -> Bool {
+  before.find_where(message => wanted is none or message.match_key() == wanted) is some(at)
+    and identical(taken, before[at])
+    and identical(after, before.without(at))
 }
 
 // The messages of a list that belong in a mailbox, in the same order.
@@ -310,6 +389,22 @@ spec fn are_in_range<Label: Owned, Mailbox: Owned>(
 ) -> Bool {
   bookmarks.size == declared.size
     and every at, reaction in declared { bookmarks[at] < reaction.mailboxes.size }
+}
+
+spec fn can_fire<Label: Owned, M: Message>(
+  table: ReactionTable<Label, M.Mailbox>,
+  store: Store<M>,
+  at: Int,
+) -> Bool {
+  require 0 <= at < table.declared().size
+
+  matched = table.matched_in(at)
+  have_messages(store, table.declared()[at].mailboxes)
+    and (matched.size == 0 or any key: M.MatchKey { have_key(store, matched, key) })
+}
+
+spec fn have_key<M: Message>(store: Store<M>, mailboxes: Set<M.Mailbox>, key: M.MatchKey) -> Bool {
+  every mailbox in mailboxes { with_key(store.messages_in(mailbox), key).size > 0 }
 }
 
 spec fn have_messages<M: Message>(store: Store<M>, mailboxes: [M.Mailbox]) -> Bool {

@@ -87,6 +87,8 @@ pub fn Queue.count_with_key(self, key: M.MatchKey) -> Size {
   @serials.get(key)?.size else 0
 }
 
+pub fn Queue.oldest_serial(self, key: M.MatchKey) -> Int? { try (try @serials.get(key)).first() }
+
 pub fn Queue.list<M: Message + Copy>(self) -> List<M> {
   claim identical(result, @items())
 

@@ -103,6 +103,8 @@ fn matched_by<Label: Owned, Mailbox: Key + Copy + Owned>(
   matched
 }
 
+pub fn ReactionTable.count(self) -> Size { @reactions.size }
+
 // Returns the positions in `declared` of the reactions that name a mailbox, in order.
 pub fn ReactionTable.naming(self, mailbox: Mailbox) -> [Int] {
   claim lists_those_naming(result, @declared(), mailbox)

@@ -1,7 +1,7 @@
 // The messages that are waiting, by mailbox. Nothing here knows about reactions.
 
 import sorted { Entry }
-import ./joins { Message, addressed_to, are_grouped, with_key, without_key }
+import ./joins { Message, addressed_to, are_grouped, takes_oldest, with_key, without_key }
 import ./queue { Queue }
 
 pub type Store<M: Message> {
@@ -24,32 +24,50 @@ pub fn Store.new() -> Store<M> {
   Store { queues: Map(), holders: Map(), next_serial: 0 }
 }
 
-// Returns whether the message is the only one in its mailbox.
+// Returns whether the message is the only one in its mailbox, or the only one there with its key.
 pub fn Store.add(edit self, take message: M) -> Bool {
   spec sent = old message
+  spec others = (old self).messages_in(sent.mailbox())
 
-  claim result == ((old self).messages_in(sent.mailbox()).size == 0)
+  claim result
+    == if sent.match_key() is some(key) {
+      with_key(others, key).size == 0
+    } else {
+      others.size == 0
+    }
+
   claim every mailbox: M.Mailbox {
     identical(@messages_in(mailbox), (old self).messages_with(sent, mailbox))
   }
 
   mailbox = message.mailbox()
-  if message.match_key() is some(key) { @holders.get_or_insert(key, Set()).add(mailbox) }
   edit queue = @queues.get_or_insert_by(mailbox, () => Queue.new())
+  is_first = if message.match_key() is some(key) {
+    @holders.get_or_insert(key, Set()).add(mailbox)
+  } else {
+    queue.count() == 0
+  }
+
   queue.push(message, @next_serial)
   @next_serial += 1
-  queue.count() == 1
+  is_first
 }
 
-pub fn Store.take_oldest(edit self, mailbox: M.Mailbox) -> M {
-  proved require @messages_in(mailbox).size > 0
-  claim identical([result] + @messages_in(mailbox), (old self).messages_in(mailbox))
+// Takes a mailbox's oldest message with the wanted key, or if that's none, its oldest of all.
+pub fn Store.take_oldest(edit self, mailbox: M.Mailbox, wanted: M.MatchKey?) -> M {
+  proved require if wanted is some(key) {
+    with_key(@messages_in(mailbox), key).size > 0
+  } else {
+    @messages_in(mailbox).size > 0
+  }
+
+  claim takes_oldest((old self).messages_in(mailbox), wanted, result, @messages_in(mailbox))
   claim every other: M.Mailbox {
     other == mailbox or identical(@messages_in(other), (old self).messages_in(other))
   }
 
   edit queue = @queues[mailbox]
-  message = queue.take_oldest()
+  message = if wanted is some(key) { queue.take_with_key(key).value } else { queue.take_oldest() }
   if message.match_key() is some(key) and queue.count_with_key(key) == 0 {
     remove_holder(edit @holders, key, mailbox)
   }
@@ -103,6 +121,11 @@ pub fn Store.count_with_key(self, mailbox: M.Mailbox, key: M.MatchKey) -> Size {
   claim result == with_key(@messages_in(mailbox), key).size
 
   @queues.get(mailbox)?.count_with_key(key) else 0
+}
+
+// Returns the serial of a key's oldest message in a mailbox, or none if it has none there.
+pub fn Store.oldest_serial(self, mailbox: M.Mailbox, key: M.MatchKey) -> Int? {
+  (try @queues.get(mailbox)).oldest_serial(key)
 }
 
 pub fn Store.list_with_key<M: Message + Copy>(

@@ -1,4 +1,4 @@
-import joins { Joins, Message, Reaction }
+import joins { Joins, KeyedReaction, Message, Reaction }
 
 type Inbox = payments | parcels | couriers | cancellations | auditors
 
@@ -14,6 +14,18 @@ Event is Message {
 }
 
 type Orders = Joins<Text, Event>
+type Rule = KeyedReaction<Text, Inbox>
+
+const pair = Rule { label: "pair", mailboxes: [:matched(:payments), :matched(:parcels)] }
+
+const ship = Rule {
+  label: "ship",
+  mailboxes: [:matched(:payments), :matched(:parcels), :unmatched(:couriers)],
+}
+
+const refund = Rule { label: "refund", mailboxes: [:matched(:payments), :matched(:cancellations)] }
+const audit = Rule { label: "audit", mailboxes: [:unmatched(:payments), :unmatched(:auditors)] }
+const restock = Rule { label: "restock", mailboxes: [:unmatched(:parcels), :unmatched(:couriers)] }
 
 fn words_of(events: [Event]) -> Text { events.map(event => event.words).join(", ") }
 
@@ -72,4 +84,64 @@ test "a message that was withdrawn can't fire, and one that fired can't be withd
   expect fire(edit orders, "parcel A1") == "ship: payment A1, parcel A1"
   expect words_of(orders.withdraw('A')) == "payment A2"
   queue(edit orders, "parcel A2")
+}
+
+test "a parcel meets its own key's oldest payment" {
+  var orders = Orders.with_keys([pair])
+  queue(edit orders, "payment A1, payment B1, payment A2, payment B2, parcel C")
+  expect fire(edit orders, "parcel B") == "pair: payment B1, parcel B"
+  expect words_of(orders.waiting(:payments)) == "payment A1, payment A2, payment B2"
+  expect orders.waiting_count_with_key(:payments, 'A') == 2
+  expect words_of(orders.waiting_with_key(:payments, 'A')) == "payment A1, payment A2"
+  expect orders.waiting_count_with_key(:payments, 'C') == 0
+}
+
+test "the order that was complete first gets the next courier, and the oldest courier goes first" {
+  var orders = Orders.with_keys([ship])
+  queue(edit orders, "payment A, payment B, parcel B, parcel A")
+  expect fire(edit orders, "courier 1") == "ship: payment B, parcel B, courier 1"
+  expect fire(edit orders, "courier 2") == "ship: payment A, parcel A, courier 2"
+  queue(edit orders, "courier 3, courier 4, parcel C")
+  expect fire(edit orders, "payment C") == "ship: payment C, parcel C, courier 3"
+}
+
+test "an order whose payment is refunded takes the turn of its next payment" {
+  var orders = Orders.with_keys([ship, refund])
+  queue(edit orders, "payment A1, parcel A, payment B, parcel B, payment A2, payment C, parcel C")
+  expect fire(edit orders, "cancellation A") == "refund: payment A1, cancellation A"
+  expect fire(edit orders, "courier 1") == "ship: payment B, parcel B, courier 1"
+  expect fire(edit orders, "courier 2") == "ship: payment A2, parcel A, courier 2"
+  expect fire(edit orders, "courier 3") == "ship: payment C, parcel C, courier 3"
+}
+
+test "a message with no key is only taken from an unmatched mailbox, and holds nothing up" {
+  var orders = Orders.with_keys([pair, audit])
+  queue(edit orders, "payment, parcel, payment A, payment B, payment C")
+  expect fire(edit orders, "parcel B") == "pair: payment B, parcel B"
+  expect fire(edit orders, "auditor 1") == "audit: payment, auditor 1"
+  expect fire(edit orders, "auditor 2") == "audit: payment A, auditor 2"
+  queue(edit orders, "parcel A")
+  expect words_of(orders.waiting(:parcels)) == "parcel, parcel A"
+  expect words_of(orders.waiting(:payments)) == "payment C"
+}
+
+test "the reaction that was declared first wins, whether or not it matches" {
+  var orders = Orders.with_keys([ship, restock])
+  queue(edit orders, "parcel A, payment B, parcel B, parcel C, payment C")
+  expect fire(edit orders, "courier 1") == "ship: payment B, parcel B, courier 1"
+  expect fire(edit orders, "courier 2") == "ship: payment C, parcel C, courier 2"
+  expect fire(edit orders, "courier 3") == "restock: parcel A, courier 3"
+  queue(edit orders, "payment A, courier 4")
+  expect fire(edit orders, "parcel D") == "restock: parcel D, courier 4"
+}
+
+test "a key that's withdrawn and used again goes to the back of the line" {
+  var orders = Orders.with_keys([ship])
+  queue(edit orders, "parcel A1, payment B, payment A1, parcel A2, parcel B")
+  expect words_of(orders.withdraw('A')) == "parcel A1, payment A1, parcel A2"
+  expect orders.withdraw('A').is_empty()
+  queue(edit orders, "payment A2, parcel A3")
+  expect fire(edit orders, "courier 1") == "ship: payment B, parcel B, courier 1"
+  expect fire(edit orders, "courier 2") == "ship: payment A2, parcel A3, courier 2"
+  expect orders.into_waiting().is_empty()
 }
