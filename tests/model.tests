@@ -1,34 +1,56 @@
-// Compares the package with a slow model that's written from the spec's words.
-import joins { Firing, Joins, Message, Reaction }
+// Compares the package with a slow model that's written from the spec's and the ticket's words.
+import joins { Firing, Joins, KeyedReaction, Marked, Message, Reaction }
 import random
 
 type Slot = a | b | c | d  // With so few, random reactions often compete.
+type Tag = x | y | z
 
 // The serial counts the earlier sends, so no two letters are equal.
-data Letter { to: Slot, serial: Int }
+data Letter { to: Slot, tag: Tag?, serial: Int }
 
 Letter is Message {
   fn mailbox(self) -> Slot { @to }
+  fn match_key(self) -> Tag? { @tag }
 }
 
-// It keeps all the waiting letters in one list, and tries every reaction after every send.
-type Model { reactions: List<List<Slot>>, letters: List<Letter> = [] }
+data Need { slot: Slot, is_matched: Bool }
+type Step = send(Slot, Tag?) | withdraw(Tag)
 
-// Fires until nothing can, so it doesn't take for granted that a send fires at most once.
-fn Model.send(edit self, letter: Letter) -> List<Firing<Int, Letter>> {
-  @letters.push(letter)
+// It keeps all the waiting letters in one list, and tries every reaction and key after every step.
+type Model { reactions: List<List<Need>>, letters: List<Letter> = [] }
+
+// Fires until nothing can, so it doesn't take for granted that a step fires at most once.
+fn Model.settle(edit self) -> List<Firing<Int, Letter>> {
   var firings = List<Firing<Int, Letter>>()
-  while @reactions.find_where(slots => slots.all(slot => @has(slot))) is some(label) {
-    var messages = List<Letter>()
-    for slot in @reactions[label] {
-      oldest = @letters.find_where(each => each.to == slot) else panic("the slot has a letter")
-      messages.push(@letters.remove(oldest))
-    }
-
+  while @reactions.find_where(needs => @choice(needs) is not none) is some(label) {
+    messages = @choice(@reactions[label]) else panic("the reaction can fire")
+    @letters.retain(letter => not messages.has(letter))
     firings.push(Firing { label, messages })
   }
 
   firings
+}
+
+// Returns what a reaction would take, or none if it can't fire.
+fn Model.choice(self, needs: [Need]) -> List<Letter>? {
+  choices = Tag.all.filter_map(tag => @choice_for(needs, tag))
+  choices.min_by(letters => {
+    matched = letters.filter(letter => needs.has(Need { slot: letter.to, is_matched: true }))
+    matched.map(letter => letter.serial).max() else 0
+  })
+}
+
+fn Model.choice_for(self, needs: [Need], tag: Tag) -> List<Letter>? {
+  var letters = List<Letter>()
+  for need in needs {
+    letters.push(
+      try @letters.first_where(
+        each => each.to == need.slot and (each.tag == tag or not need.is_matched)
+      )
+    )
+  }
+
+  letters
 }
 
 fn Model.has(self, slot: Slot) -> Bool { @letters.any(letter => letter.to == slot) }
@@ -39,19 +61,48 @@ fn labeled(reactions: [List<Slot>]) -> List<Reaction<Int, Slot>> {
 }
 
 fn expect_agreement(reactions: [List<Slot>], sends: [Slot]) {
-  var joins = Joins<Int, Letter>.new(labeled(reactions)), model = Model { reactions }
-  for serial, to in sends {
-    letter = Letter { to, serial }
-    firings: List<Firing<Int, Letter>> = if joins.send(letter) is some(firing) {
-      [firing]
+  needs = reactions.map(slots => slots.map(slot => Need { slot, is_matched: false }))
+  steps = sends.map(to => Step.send(to, none))
+  compare(Joins<Int, Letter>.new(labeled(reactions)), Model { reactions: needs }, steps)
+}
+
+fn expect_keyed_agreement(reactions: [List<Need>], steps: [Step]) {
+  declared = List.filled_by(reactions.size, label => KeyedReaction<Int, Slot> {
+    label,
+    mailboxes: reactions[label].map(need => if need.is_matched {
+      Marked.matched(need.slot)
     } else {
-      []
+      Marked.unmatched(need.slot)
+    }),
+  })
+
+  compare(Joins<Int, Letter>.with_keys(declared), Model { reactions }, steps)
+}
+
+fn compare(take joins: Joins<Int, Letter>, take model: Model, steps: [Step]) {
+  for serial, step in steps {
+    var firings = List<Firing<Int, Letter>>()
+    match step {
+      :send(to, tag) => {
+        letter = Letter { to, tag, serial }
+        if joins.send(letter) is some(firing) { firings.push(firing) }
+        model.letters.push(letter)
+      }
+      :withdraw(tag) => {
+        expect joins.withdraw(tag) == model.letters.filter(each => each.tag == tag)
+        model.letters.retain(each => each.tag != tag)
+      }
     }
 
-    expect firings == model.send(letter)
+    expect firings == model.settle()
     for slot in Slot.all {
       waiting = model.letters.filter(each => each.to == slot)
       expect joins.waiting(slot) == waiting and joins.waiting_count(slot) == waiting.size
+      for tag in Tag.all {
+        tagged = waiting.filter(each => each.tag == tag)
+        expect joins.waiting_with_key(slot, tag) == tagged
+        expect joins.waiting_count_with_key(slot, tag) == tagged.size
+      }
     }
   }
 
@@ -87,6 +138,48 @@ test "a long run agrees, as its queues grow and drain" {
   }
 
   expect_agreement([[:a, :b, :c], [:d, :a], [:b, :d]], sends)
+}
+
+data KeyedDraft { first: Need, more: List<Need> }
+
+test "any marks, keys and withdrawals agree with the model" (
+  drafts: List<KeyedDraft>,
+  steps: List<Step>,
+) {
+  reactions = drafts.map(
+    draft => Map.of([draft.first].list() + draft.more, need => (need.slot, need)).values()
+  )
+  expect_keyed_agreement(reactions, steps)
+}
+
+// Generated runs are short, and seldom have several keys in line while a rival takes their letters.
+test "busy runs agree, as keys line up for a scarce mailbox and other reactions raid them" {
+  var rng = random.new(each(0..150))
+  reactions = List.filled_by(2 + rng.below(3), _ => {
+    var slots = Slot.all.list()
+    rng.shuffle(edit slots)
+    slots[..2 + rng.below(3)].map(slot => Need {
+      slot,
+      is_matched: slot != :d and rng.below(4) > 0,
+    })
+  })
+
+  // Each phase favors one mailbox, so that it builds up and then is drained.
+  var steps = List<Step>()
+  for _ in 0..6 {
+    favorite = Slot.all[rng.below(4)]
+    for _ in 0..20 {
+      to = if rng.below(2) == 0 { favorite } else { Slot.all[rng.below(3)] }
+      tag = Tag.all[rng.below(3)]
+      steps.push(match rng.below(20) {
+        0 => :withdraw(tag)
+        1 | 2 => :send(to, none)
+        else => :send(to, tag)
+      })
+    }
+  }
+
+  expect_keyed_agreement(reactions, steps)
 }
 
 test "reactions are refused exactly when one is empty or has a repeat" (

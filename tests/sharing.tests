@@ -1,4 +1,4 @@
-import joins { Firing, Joins, Message, Reaction }
+import joins { Firing, Joins, KeyedReaction, Message, Reaction }
 import sim
 import tasks
 
@@ -12,6 +12,10 @@ Event is Message {
       :worker(_) => :workers
     }
   }
+
+  fn match_key(self) -> Int? {
+    if self is :job(job) { job } else { none }
+  }
 }
 
 fn new_joins() -> Joins<Text, Event> {
@@ -24,9 +28,10 @@ type Scheduler { joins: Joins<Text, Event> }
 
 fn Scheduler.send(edit self, take event: Event) -> Firing<Text, Event>? { @joins.send(event) }
 fn Scheduler.waiting(self, inbox: Inbox) -> List<Event> { @joins.waiting(inbox) }
+fn Scheduler.withdraw(edit self, job: Int) -> List<Event> { @joins.withdraw(job) }
 fn Scheduler.drain(edit self) -> List<Event> { replace(edit @joins, new_joins()).into_waiting() }
 
-shared port Pool = Scheduler { send, waiting, drain }
+shared port Pool = Scheduler { send, waiting, withdraw, drain }
 
 // Sends an event, and then runs jobs for as long as the worker that it frees finds one waiting.
 fn submit(event: Event) -> List<Int> {
@@ -82,5 +87,30 @@ test "when a task drains the pool as others send, each job is run or handed back
     })
 
     expect (jobs + drain_jobs()).sorted() == [0, 1, 2, 3, 4, 5, 6, 7]
+  }
+}
+
+test "when tasks cancel jobs as others send, each job is run or withdrawn, and not both" {
+  run = KeyedReaction<Text, Inbox> {
+    label: "run",
+    mailboxes: [:matched(:jobs), :unmatched(:workers)],
+  }
+
+  with Pool = Scheduler { joins: Joins<Text, Event>.with_keys([run]) } {
+    var jobs = List<Int>()
+    simulate(() => {
+      jobs = tasks
+        .map(List.filled_by(14, n => n), n => {
+          _ = tasks.sleep(1ms * Sim.below(10))
+          match n {
+            0..=7 => submit(:job(n))
+            8 | 9 => submit(:worker(n))
+            else => Pool.withdraw(n - 10).filter_map(event => event.match_key())
+          }
+        })
+        .flat_map(found => found)
+    })
+
+    expect jobs.sorted() == [0, 1, 2, 3, 4, 5, 6, 7]
   }
 }
