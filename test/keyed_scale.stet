@@ -1,0 +1,150 @@
+// Runs keys at sizes that the other tests don't reach, and prints how long each case takes.
+import joins { Joins, KeyedReaction, Marked, Message }
+import random
+import tasks
+
+// Each case takes seconds. A call that searched through the other keys would take hours.
+const time_limit = 120s
+const megabyte = 1 << 20
+
+data Letter { to: Int, key: Int? }
+
+Letter is Message {
+  fn mailbox(self) -> Int { @to }
+  fn match_key(self) -> Int? { @key }
+}
+
+type Post = Joins<Int, Letter>
+type Rule = KeyedReaction<Int, Int>
+
+fn payment(key: Int) -> Letter { Letter { to: 0, key } }
+fn parcel(key: Int) -> Letter { Letter { to: 1, key } }
+fn cancellation(key: Int) -> Letter { Letter { to: 2, key } }
+
+const courier = Letter { to: 3, key: none }
+const ship = Rule { label: 0, mailboxes: [:matched(0), :matched(1), :unmatched(3)] }
+const refund = Rule { label: 1, mailboxes: [:matched(0), :matched(2)] }
+
+fn must_queue(edit post: Post, letters: [Letter]) {
+  for letter in letters {
+    if post.send(letter) is not none { panic("a letter to {letter.to} fired a reaction too soon") }
+  }
+}
+
+fn must_fire(edit post: Post, letter: Letter, expected: [Letter]) {
+  firing = post.send(letter) else panic("a letter to {letter.to} fired nothing")
+  if firing.messages != expected { panic("a letter to {letter.to} consumed the wrong messages") }
+}
+
+fn must_ship(edit post: Post, key: Int) {
+  must_fire(edit post, courier, [payment(key), parcel(key), courier])
+}
+
+fn must_withdraw(edit post: Post, key: Int, expected: [Letter]) {
+  if post.withdraw(key) != expected { panic("withdrawing {key} returned the wrong messages") }
+}
+
+fn crowded() {
+  var post = Post.with_keys([ship])
+  strays = List.filled_by(1_000_000, key => if key < 500_000 { payment(key) } else { parcel(key) })
+  must_queue(edit post, strays)
+  for key in 1_000_000..1_500_000 { must_queue(edit post, [payment(key), parcel(key)]) }
+  for key in 1_000_000..1_500_000 { must_ship(edit post, key) }
+  for key, stray in strays {
+    if post.waiting_count_with_key(stray.to, key) != 1 { panic("{key} was miscounted") }
+    if post.waiting_with_key(stray.to, key) != [stray] { panic("{key} was listed wrongly") }
+  }
+
+  for key, stray in reverse strays { must_withdraw(edit post, key, [stray]) }
+}
+
+// Each refund moves a key from the front of a long line to the back.
+fn refunds_reorder_the_line() {
+  var post = Post.with_keys([ship, refund])
+  for key in 0..350_000 { must_queue(edit post, [payment(key), parcel(key)]) }
+  for key in reverse 0..350_000 { must_queue(edit post, [payment(key)]) }
+  for key in 0..350_000 {
+    must_fire(edit post, cancellation(key), [payment(key), cancellation(key)])
+  }
+
+  for key in reverse 0..350_000 { must_ship(edit post, key) }
+}
+
+// One key is in 20,000 lines, and 20,000 more reactions match payments. A refund touches none.
+fn refunds_beside_many_reactions() {
+  others = List.filled_by(40_000, n => Rule {
+    label: 2,
+    mailboxes: [:matched(if n % 2 == 0 { 0 } else { 1 }), :matched(10 + n), :unmatched(3)],
+  })
+
+  var post = Post.with_keys([refund].list() + others)
+  must_queue(edit post, [parcel(7)])
+  for n in 1..40_000 by 2 { must_queue(edit post, [Letter { to: 10 + n, key: 7 }]) }
+  for _ in 0..1_000_000 { must_queue(edit post, [payment(7)]) }
+  for _ in 0..1_000_000 {
+    must_fire(edit post, cancellation(7), [payment(7), cancellation(7)])
+  }
+}
+
+// Three keys fill it at once, each in an order of its own.
+fn wide_reaction() {
+  as_named = List.filled_by(200_000, n => n)
+  var post = Post.with_keys([Rule { label: 0, mailboxes: as_named.map(to => Marked.matched(to)) }])
+  var shuffled = copy as_named, rng = random.new(1)
+  rng.shuffle(edit shuffled)
+  orders = [as_named, as_named.reversed(), shuffled]
+  for n in as_named {
+    for key, order in orders {
+      letter = Letter { to: order[n], key }
+      if n + 1 < order.size {
+        must_queue(edit post, [letter])
+      } else {
+        must_fire(edit post, letter, as_named.map(to => Letter { to, key }))
+      }
+    }
+  }
+}
+
+fn withdrawn_behind_one_that_stays() {
+  var post = Post.with_keys([ship])
+  must_queue(edit post, [payment(-1), parcel(-1)])
+  for key in 0..10_000_000 {
+    must_queue(edit post, [payment(key), parcel(key)])
+    must_withdraw(edit post, key, [payment(key), parcel(key)])
+  }
+
+  must_ship(edit post, -1)
+}
+
+// These keys leave by firings, and each has a mailbox of its own that it's withdrawn from.
+fn fired_behind_one_that_stays() {
+  give_up = Rule { label: 1, mailboxes: [:matched(0), :unmatched(2), :matched(1)] }
+  var post = Post.with_keys([ship, give_up])
+  must_queue(edit post, [payment(-1), Letter { to: 1, key: none }])
+  for key in 0..1_000_000 {
+    note = Letter { to: 10 + key, key }
+    must_queue(edit post, [note])
+    must_withdraw(edit post, key, [note])
+    must_queue(edit post, [payment(key), parcel(key)])
+    must_fire(edit post, cancellation(key), [payment(key), cancellation(key), parcel(key)])
+  }
+}
+
+fn timed<E: Copy>(name: Str, megabytes: Int, run: concurrent fn() fails E)
+    fails E | tasks.StopReport {
+  start = Clock.monotonic()
+  tasks.isolated(
+    limits: tasks.Limits { cpu: :total(time_limit), memory: megabytes * megabyte },
+    run,
+  )
+  Console.print("{name}: {(Clock.monotonic() - start).ms()} ms")
+}
+
+fn main() {
+  timed("10 million keys withdrawn, in 1 MB", 1, withdrawn_behind_one_that_stays)
+  timed("1 million keys fired, in 1 MB", 1, fired_behind_one_that_stays)
+  timed("500,000 orders shipped, among a million other keys", 3000, crowded)
+  timed("350,000 orders moved in line by refunds", 3000, refunds_reorder_the_line)
+  timed("1 million refunds, beside 40,000 reactions", 3000, refunds_beside_many_reactions)
+  timed("3 keys in 200,000 matched mailboxes", 3000, wide_reaction)
+}
