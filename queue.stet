@@ -2,13 +2,14 @@
 
 import sorted { Entry, SortedMap }
 import ./joins { Message, with_key, without_key }
+import ./shrinking_map { ShrinkingMap }
 
 // A message with a key may leave from the middle, so it's filed under its serial, which counts the
 // sends before it. So is any that arrives behind one. Without keys, only `plain` is ever used.
 pub type Queue<M: Message> {
   plain: Deque<M>,  // These are all older than the numbered ones.
   numbered: SortedMap<Int, M>,
-  serials: Map<M.MatchKey, Deque<Int>>,
+  serials: ShrinkingMap<M.MatchKey, Deque<Int>>,
 }
   claim @numbered.is_valid()
   claim every message in @plain.items() { message.match_key() is none }
@@ -17,12 +18,12 @@ pub type Queue<M: Message> {
   claim every key: M.MatchKey {
     indexed(@serials, key) == serials_among(@numbered.entries(), key)
   }
-  claim every _, serials in @serials { serials.size > 0 }
+  claim every _, serials in @serials.entries { serials.size > 0 }
 
 pub fn Queue.new() -> Queue<M> {
   claim result.items().size == 0
 
-  Queue { plain: Deque(), numbered: SortedMap.new(), serials: Map() }
+  Queue { plain: Deque(), numbered: SortedMap.new(), serials: ShrinkingMap.new() }
 }
 
 pub fn Queue.push(edit self, take message: M, serial: Int) {
@@ -30,7 +31,7 @@ pub fn Queue.push(edit self, take message: M, serial: Int) {
   claim identical(@items(), (old self).items() + [old message])
 
   if message.match_key() is some(key) {
-    @serials.get_or_insert(key, Deque()).push_back(serial)
+    @serials.entries.get_or_insert(key, Deque()).push_back(serial)
   } else if @numbered.is_empty() {
     @plain.push_back(message)
     return
@@ -68,10 +69,10 @@ pub fn Queue.withdraw(edit self, key: M.MatchKey) -> List<Entry<Int, M>> {
 }
 
 // Removes a key's oldest serial from the index.
-fn take_serial<K: Key + Owned>(edit index: Map<K, Deque<Int>>, key: K) -> Int {
-  edit serials = index.get(key) else panic("a waiting message's key is in the index")
+fn take_serial<K: Key + Copy + Owned>(edit index: ShrinkingMap<K, Deque<Int>>, key: K) -> Int {
+  edit serials = index.entries.get(key) else panic("a waiting message's key is in the index")
   serial = serials.pop_front() else panic("a key in the index has a message")
-  if serials.is_empty() { index.swap_remove(key) }
+  if serials.is_empty() { _ = index.remove(key) }
   serial
 }
 
@@ -84,10 +85,12 @@ pub fn Queue.count(self) -> Size {
 pub fn Queue.count_with_key(self, key: M.MatchKey) -> Size {
   claim result == with_key(@items(), key).size
 
-  @serials.get(key)?.size else 0
+  @serials.entries.get(key)?.size else 0
 }
 
-pub fn Queue.oldest_serial(self, key: M.MatchKey) -> Int? { try (try @serials.get(key)).first() }
+pub fn Queue.oldest_serial(self, key: M.MatchKey) -> Int? {
+  try (try @serials.entries.get(key)).first()
+}
 
 pub fn Queue.list<M: Message + Copy>(self) -> List<M> {
   claim identical(result, @items())
@@ -98,7 +101,7 @@ pub fn Queue.list<M: Message + Copy>(self) -> List<M> {
 pub fn Queue.list_with_key<M: Message + Copy>(self, key: M.MatchKey) -> List<M> {
   claim identical(result, with_key(@items(), key))
 
-  serials = @serials.get(key) else return []
+  serials = @serials.entries.get(key) else return []
   serials.map(serial => @numbered.get(serial) else panic("the index has only waiting messages"))
 }
 
@@ -121,6 +124,6 @@ spec fn serials_among<M: Message>(entries: [Entry<Int, M>], key: M.MatchKey) -> 
   entries.filter(entry => entry.value.match_key() == key).map(entry => entry.key)
 }
 
-spec fn indexed<K: Key + Owned>(index: Map<K, Deque<Int>>, key: K) -> [Int] {
-  if index.get(key) is some(serials) { serials.items() } else { [] }
+spec fn indexed<K: Key + Copy + Owned>(index: ShrinkingMap<K, Deque<Int>>, key: K) -> [Int] {
+  if index.entries.get(key) is some(serials) { serials.items() } else { [] }
 }

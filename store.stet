@@ -3,10 +3,12 @@
 import sorted { Entry }
 import ./joins { Message, addressed_to, are_grouped, takes_oldest, with_key, without_key }
 import ./queue { Queue }
+import ./shrinking_map { ShrinkingMap }
 
 pub type Store<M: Message> {
-  queues: Map<M.Mailbox, Queue<M>>,
-  holders: Map<M.MatchKey, Set<M.Mailbox>>,  // The mailboxes that each key has messages in.
+  queues: ShrinkingMap<M.Mailbox, Queue<M>>,
+  // The mailboxes that each key has messages in.
+  holders: ShrinkingMap<M.MatchKey, Set<M.Mailbox>>,
   next_serial: Int,
 }
   // Every message is in its own mailbox.
@@ -21,7 +23,7 @@ pub type Store<M: Message> {
 pub fn Store.new() -> Store<M> {
   claim every mailbox: M.Mailbox { result.messages_in(mailbox).size == 0 }
 
-  Store { queues: Map(), holders: Map(), next_serial: 0 }
+  Store { queues: ShrinkingMap.new(), holders: ShrinkingMap.new(), next_serial: 0 }
 }
 
 // Returns whether the message is the only one in its mailbox, or the only one there with its key.
@@ -41,9 +43,9 @@ pub fn Store.add(edit self, take message: M) -> Bool {
   }
 
   mailbox = message.mailbox()
-  edit queue = @queues.get_or_insert_by(mailbox, () => Queue.new())
+  edit queue = @queues.entries.get_or_insert_by(mailbox, () => Queue.new())
   is_first = if message.match_key() is some(key) {
-    @holders.get_or_insert(key, Set()).add(mailbox)
+    @holders.entries.get_or_insert(key, Set()).add(mailbox)
   } else {
     queue.count() == 0
   }
@@ -66,7 +68,7 @@ pub fn Store.take_oldest(edit self, mailbox: M.Mailbox, wanted: M.MatchKey?) -> 
     other == mailbox or identical(@messages_in(other), (old self).messages_in(other))
   }
 
-  edit queue = @queues[mailbox]
+  edit queue = @queues.entries[mailbox]
   message = if wanted is some(key) { queue.take_with_key(key).value } else { queue.take_oldest() }
   if message.match_key() is some(key) and queue.count_with_key(key) == 0 {
     remove_holder(edit @holders, key, mailbox)
@@ -75,14 +77,14 @@ pub fn Store.take_oldest(edit self, mailbox: M.Mailbox, wanted: M.MatchKey?) -> 
   message
 }
 
-fn remove_holder<K: Key + Owned, Mailbox: Key + Owned>(
-  edit holders: Map<K, Set<Mailbox>>,
+fn remove_holder<K: Key + Copy + Owned, Mailbox: Key + Owned>(
+  edit holders: ShrinkingMap<K, Set<Mailbox>>,
   key: K,
   mailbox: Mailbox,
 ) {
-  edit mailboxes = holders.get(key) else panic("a mailbox held the key")
+  edit mailboxes = holders.entries.get(key) else panic("a mailbox held the key")
   mailboxes.swap_remove(mailbox)
-  if mailboxes.is_empty() { _ = holders.swap_remove(key) }
+  if mailboxes.is_empty() { _ = holders.remove(key) }
 }
 
 // Returns all of a key's messages with their serials, in the order that they were added.
@@ -92,13 +94,13 @@ pub fn Store.withdraw(edit self, key: M.MatchKey) -> List<Entry<Int, M>> {
   }
 
   var withdrawn = List<Entry<Int, M>>()
-  mailboxes = @holders.swap_remove(key) else return []
+  mailboxes = @holders.remove(key) else return []
   for mailbox in mailboxes {
-    edit queue = @queues.get(mailbox) else panic("the mailbox holds the key")
+    edit queue = @queues.entries.get(mailbox) else panic("the mailbox holds the key")
     withdrawn.append(queue.withdraw(key))
 
     // A mailbox may be picked by its messages' key, and then it has to go when the key does.
-    if queue.count() == 0 { _ = @queues.swap_remove(mailbox) }
+    if queue.count() == 0 { _ = @queues.remove(mailbox) }
   }
 
   withdrawn.sort_by(entry => entry.key)
@@ -108,24 +110,24 @@ pub fn Store.withdraw(edit self, key: M.MatchKey) -> List<Entry<Int, M>> {
 pub fn Store.count(self, mailbox: M.Mailbox) -> Size {
   claim result == @messages_in(mailbox).size
 
-  @queues.get(mailbox)?.count() else 0
+  @queues.entries.get(mailbox)?.count() else 0
 }
 
 pub fn Store.list<M: Message + Copy>(self, mailbox: M.Mailbox) -> List<M> {
   claim identical(result, @messages_in(mailbox))
 
-  @queues.get(mailbox)?.list() else []
+  @queues.entries.get(mailbox)?.list() else []
 }
 
 pub fn Store.count_with_key(self, mailbox: M.Mailbox, key: M.MatchKey) -> Size {
   claim result == with_key(@messages_in(mailbox), key).size
 
-  @queues.get(mailbox)?.count_with_key(key) else 0
+  @queues.entries.get(mailbox)?.count_with_key(key) else 0
 }
 
 // Returns the serial of a key's oldest message in a mailbox, or none if it has none there.
 pub fn Store.oldest_serial(self, mailbox: M.Mailbox, key: M.MatchKey) -> Int? {
-  (try @queues.get(mailbox)).oldest_serial(key)
+  (try @queues.entries.get(mailbox)).oldest_serial(key)
 }
 
 pub fn Store.list_with_key<M: Message + Copy>(
@@ -135,7 +137,7 @@ pub fn Store.list_with_key<M: Message + Copy>(
 ) -> List<M> {
   claim identical(result, with_key(@messages_in(mailbox), key))
 
-  @queues.get(mailbox)?.list_with_key(key) else []
+  @queues.entries.get(mailbox)?.list_with_key(key) else []
 }
 
 pub fn Store.into_list(take self) -> List<M> {
@@ -148,11 +150,15 @@ pub fn Store.into_list(take self) -> List<M> {
   spec queues = @queues
   spec var done = 0
   var messages = List<M>()
-  for _, queue in take @queues {
+  for _, queue in take @queues.entries {
     invariant every each: M.Mailbox {
       identical(
         addressed_to(messages, each),
-        if queues.position(each) is some(at) and at < done { queued(queues, each) } else { [] },
+        if queues.entries.position(each) is some(at) and at < done {
+          queued(queues, each)
+        } else {
+          []
+        },
       )
     }
 
@@ -173,13 +179,13 @@ pub spec fn Store.messages_with(self, sent: M, mailbox: M.Mailbox) -> [M] {
   if sent.mailbox() == mailbox { @messages_in(mailbox) + [sent] } else { @messages_in(mailbox) }
 }
 
-spec fn queued<M: Message>(queues: Map<M.Mailbox, Queue<M>>, mailbox: M.Mailbox) -> [M] {
-  if queues.get(mailbox) is some(queue) { queue.items() } else { [] }
+spec fn queued<M: Message>(queues: ShrinkingMap<M.Mailbox, Queue<M>>, mailbox: M.Mailbox) -> [M] {
+  if queues.entries.get(mailbox) is some(queue) { queue.items() } else { [] }
 }
 
 spec fn numbered<M: Message>(
-  queues: Map<M.Mailbox, Queue<M>>,
+  queues: ShrinkingMap<M.Mailbox, Queue<M>>,
   mailbox: M.Mailbox,
 ) -> [Entry<Int, M>] {
-  if queues.get(mailbox) is some(queue) { queue.entries() } else { [] }
+  if queues.entries.get(mailbox) is some(queue) { queue.entries() } else { [] }
 }

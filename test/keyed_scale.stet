@@ -130,6 +130,20 @@ fn fired_behind_one_that_stays() {
   }
 }
 
+// Each of 50 reactions has a rush of orders in turn, and all but one of them are withdrawn.
+fn rushes() {
+  var post = Post.with_keys(List.filled_by(50, to => Rule {
+    label: to,
+    mailboxes: [:matched(to), :unmatched(-1)],
+  }))
+
+  for to in 0..50 {
+    letters = List.filled_by(20_000, n => Letter { to, key: to * 20_000 + n })
+    must_queue(edit post, letters)
+    for n in 1..20_000 { must_withdraw(edit post, to * 20_000 + n, [letters[n]]) }
+  }
+}
+
 fn timed<E: Copy>(name: Str, megabytes: Int, run: concurrent fn() fails E)
     fails E | tasks.StopReport {
   start = Clock.monotonic()
@@ -143,6 +157,7 @@ fn timed<E: Copy>(name: Str, megabytes: Int, run: concurrent fn() fails E)
 fn main() {
   timed("10 million keys withdrawn, in 1 MB", 1, withdrawn_behind_one_that_stays)
   timed("1 million keys fired, in 1 MB", 1, fired_behind_one_that_stays)
+  timed("50 rushes of 20,000 keys, in the 30 MB that one needs", 30, rushes)
   timed("500,000 orders shipped, among a million other keys", 3000, crowded)
   timed("350,000 orders moved in line by refunds", 3000, refunds_reorder_the_line)
   timed("1 million refunds, beside 40,000 reactions", 3000, refunds_beside_many_reactions)
