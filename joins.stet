@@ -229,7 +229,7 @@ fn take_messages<Label: Owned, M: Message>(
   proved require 0 <= at < table.declared().size and can_fire(table, store, at)
 
   matched = table.matched_at(at)
-  key = copy lines.first(at)
+  key = if matched.is_empty() { none } else { copy lines.first(at) }
   var messages = List<M>()
   for mailbox in table.reaction_at(at).mailboxes {
     message = store.take_oldest(mailbox, if matched.has(mailbox) { key } else { none })

@@ -4,8 +4,8 @@ import sorted { Entry, SortedMap }
 import ./joins { Message, with_key, without_key }
 import ./shrinking_map { ShrinkingMap }
 
-// A message with a key may leave from the middle, so it's filed under its serial, which counts the
-// sends before it. So is any that arrives behind one. Without keys, only `plain` is ever used.
+// A message with a key may leave from the middle, so it's filed under a serial, and later messages
+// get higher ones. So is any that arrives behind one. Without keys, only `plain` is ever used.
 pub type Queue<M: Message> {
   plain: Deque<M>,  // These are all older than the numbered ones.
   numbered: SortedMap<Int, M>,
@@ -26,18 +26,19 @@ pub fn Queue.new() -> Queue<M> {
   Queue { plain: Deque(), numbered: SortedMap.new(), serials: ShrinkingMap.new() }
 }
 
-pub fn Queue.push(edit self, take message: M, serial: Int) {
-  proved require every entry in @entries() { entry.key < serial }
+pub fn Queue.push(edit self, take message: M, edit next_serial: Int) {
+  proved require every entry in @entries() { entry.key < next_serial }
   claim identical(@items(), (old self).items() + [old message])
 
   if message.match_key() is some(key) {
-    @serials.entries.get_or_insert(key, Deque()).push_back(serial)
+    @serials.entries.get_or_insert(key, Deque()).push_back(next_serial)
   } else if @numbered.is_empty() {
     @plain.push_back(message)
     return
   }
 
-  _ = @numbered.put(serial, message)
+  _ = @numbered.put(next_serial, message)
+  next_serial += 1
 }
 
 pub fn Queue.take_oldest(edit self) -> M {

@@ -50,8 +50,7 @@ pub fn Store.add(edit self, take message: M) -> Bool {
     queue.count() == 0
   }
 
-  queue.push(message, @next_serial)
-  @next_serial += 1
+  queue.push(message, edit @next_serial)
   is_first
 }
 
