@@ -8,8 +8,11 @@ pub module
 
 must only panic explicitly
 
+part proofs/joins
+
 import ./lines { Lines }
-import ./reactions { ReactionTable, are_distinct, is_first_problem, is_well_formed }
+import ./reactions { ReactionTable, are_marked, is_first_problem, is_well_formed, unmarked }
+import ./queue { messages_of }
 import ./store { Store }
 
 // A message says which mailbox it belongs in, so a sender can't put it in the wrong one. `Mailbox`
@@ -41,6 +44,7 @@ pub unique type Joins<Label: Copy + Owned, M: Message> {
   bookmarks: List<Size>,
 }
   claim are_in_range(@bookmarks, @reactions.declared())
+  claim are_in_step(@reactions, @store, @lines)
 
   // No reaction that could fire is left waiting, for any key.
   claim every at in 0..@reactions.declared().size { not can_fire(@reactions, @store, at) }
@@ -52,6 +56,10 @@ pub fn Joins.new(take declared: List<Reaction<Label, M.Mailbox>>) -> Joins<Label
   claim if fails problem { is_first_problem(problem, old declared) }
   claim if succeeds { identical(result.declared(), old declared) }
   claim if succeeds {
+    every at in 0..(old declared).size { result.matched_in(at).size == 0 }
+  }
+
+  claim if succeeds {
     every mailbox: M.Mailbox { result.messages_in(mailbox).size == 0 }
   }
 
@@ -61,12 +69,32 @@ pub fn Joins.new(take declared: List<Reaction<Label, M.Mailbox>>) -> Joins<Label
 // The same, for reactions that mark each of their mailboxes as `:matched` or `:unmatched`.
 pub fn Joins.with_keys(declared: [KeyedReaction<Label, M.Mailbox>]) -> Joins<Label, M>
     fails BadReaction {
+  claim succeeds == every reaction in declared { is_well_formed(unmarked(reaction).mailboxes) }
+  claim if fails problem {
+    is_first_problem(problem, declared.map(reaction => unmarked(reaction)))
+  }
+
+  claim if succeeds {
+    identical(result.declared(), declared.map(reaction => unmarked(reaction)))
+  }
+
+  claim if succeeds {
+    every at, reaction in declared { are_marked(result.matched_in(at), reaction) }
+  }
+
+  claim if succeeds {
+    every mailbox: M.Mailbox { result.messages_in(mailbox).size == 0 }
+  }
+
   start_empty(ReactionTable.with_keys(declared))
 }
 
 fn start_empty<Label: Copy + Owned, M: Message>(
   take table: ReactionTable<Label, M.Mailbox>,
 ) -> Joins<Label, M> {
+  claim identical(result.reactions, old table)
+  claim every mailbox: M.Mailbox { result.messages_in(mailbox).size == 0 }
+
   bookmarks = List<Size>.filled(table.count(), 0)
   Joins { reactions: table, store: Store.new(), lines: Lines.new(), bookmarks }
 }
@@ -79,9 +107,8 @@ pub fn Joins.send(edit self, take message: M) -> Firing<Label, M>? {
   spec sent = old message
   spec winner = start.winner(sent)
   spec named = if winner is some(at) { start.declared()[at].mailboxes[..] } else { [] }
-  spec matched = if winner is some(at) { start.matched_in(at).keys() } else { [] }
 
-  claim identical(@declared(), start.declared())
+  claim @has_reactions_of(start)
 
   // It fires if any reaction can, and the earliest of those wins.
   claim (result is none) == (winner is none)
@@ -90,13 +117,40 @@ pub fn Joins.send(edit self, take message: M) -> Firing<Label, M>? {
   }
 
   // The firing has the oldest message of each unmatched mailbox, and the rest stay.
-  claim if result is some(firing) {
+  claim if result is some(firing) and winner is some(at) {
     firing.messages.size == named.size and every i, mailbox in named {
-      matched.has(mailbox)
+      start.matched_in(at).has(mailbox)
         or identical(
           [firing.messages[i]] + @messages_in(mailbox),
           start.messages_with(sent, mailbox),
         )
+    }
+  }
+
+  // From each matched one it has the oldest with the key whose turn it is, and the rest stay.
+  claim if result is some(firing) and winner is some(at) {
+    every i, mailbox in named {
+      if start.matched_in(at).has(mailbox) {
+        firing.messages[i].match_key() is some(key)
+          and start.goes_first(sent, at, key)
+          and takes_oldest(
+            start.messages_with(sent, mailbox),
+            key,
+            firing.messages[i],
+            @messages_in(mailbox),
+          )
+      }
+    }
+  }
+
+  // So a parcel is never shipped with another order's payment.
+  claim if result is some(firing) and winner is some(at) {
+    every i, mailbox in named {
+      every j, other in named {
+        if start.matched_in(at).has(mailbox) and start.matched_in(at).has(other) {
+          firing.messages[i].match_key() == firing.messages[j].match_key()
+        }
+      }
     }
   }
 
@@ -115,10 +169,19 @@ pub fn Joins.send(edit self, take message: M) -> Firing<Label, M>? {
 
   // No reaction could fire before this call, so one can now only if this mailbox had no message, or
   // none with this key. Firing then takes this one, which is why a send never fires two.
-  if not @store.add(message) { return none }
-  if key is some(arrived) { line_up(@reactions, @store, edit @lines, mailbox, arrived) }
+  is_first = @store.add(message)
+  spec added = @store
+  proof start.arrival(sent, added)
+  proof start.finds_winner(sent, added)
+  if not is_first { return none }
+  line_up(@reactions, @store, edit @lines, mailbox, key)
   at = try first_ready(@reactions, @store, @lines, edit @bookmarks, mailbox)
-  messages = take_messages(@reactions, edit @store, edit @lines, at)
+  prove winner == at
+
+  wanted = if @reactions.matched_at(at).is_empty() { none } else { copy @lines.first(at) }
+  proof start.first_in_line(sent, added, @lines, at, wanted)
+  messages = take_messages(@reactions, edit @store, edit @lines, at, wanted)
+  proof start.settles(sent, added, at, wanted, messages, @store)
   Firing { label: @reactions.reaction_at(at).label, messages }
 }
 
@@ -129,10 +192,32 @@ fn line_up<Label: Owned, M: Message>(
   store: Store<M>,
   edit lines: Lines<M.MatchKey, M.Mailbox>,
   filled: M.Mailbox,
-  key: M.MatchKey,
+  arrived: M.MatchKey?,
 ) {
+  proved require if arrived is some(key) {
+    awaits_key(table, store, lines, filled, key)
+  } else {
+    are_in_step(table, store, lines)
+  }
+
+  claim are_in_step(table, store, lines)
+
+  key = arrived else return
   turn = store.oldest_serial(filled, key) else panic("the message was just added")
-  for at in table.naming(filled) {
+  proof store.oldest_is_unique(filled, key)
+  positions = table.naming(filled)
+  for done, at in positions {
+    invariant are_watching(table, store, lines)
+    invariant every each in 0..table.declared().size {
+      every other: M.MatchKey {
+        if other == key and table.matched_in(each).has(filled) and not positions[..done].has(each) {
+          lines.turn(each, other) is none
+        } else {
+          is_in_step(table.matched_in(each), store, lines, each, other)
+        }
+      }
+    }
+
     matched = table.matched_at(at)
     start = matched.position(filled) else continue
     if is_complete(store, matched, start, key) { lines.join(at, key, turn, matched) }
@@ -148,15 +233,34 @@ fn is_complete<M: Message>(
   start: Size,
   key: M.MatchKey,
 ) -> Bool {
+  proved require start < matched.size
+  claim if store.oldest(matched.key_at(start), key) is not none {
+    result == have_key(store, matched, key)
+  }
+
   for distance in 1..matched.size {
-    for at in [start - distance, start + distance] {
-      if 0 <= at < matched.size and store.count_with_key(matched.key_at(at), key) == 0 {
-        return false
+    invariant every at in 0..matched.size {
+      if start - distance < at < start + distance and at != start {
+        store.oldest(matched.key_at(at), key) is not none
       }
+    }
+
+    if lacks_key(store, matched, start - distance, key)
+        or lacks_key(store, matched, start + distance, key) {
+      return false
     }
   }
 
   true
+}
+
+fn lacks_key<M: Message>(
+  store: Store<M>,
+  matched: Set<M.Mailbox>,
+  at: Int,
+  key: M.MatchKey,
+) -> Bool {
+  0 <= at < matched.size and store.oldest_serial(matched.key_at(at), key) is none
 }
 
 // Returns the position of the earliest reaction that names the mailbox just filled, and can fire.
@@ -169,6 +273,7 @@ fn first_ready<Label: Owned, M: Message>(
 ) -> Int? {
   proved require store.messages_in(filled).size > 0
   proved require are_in_range(bookmarks, table.declared())
+  proved require are_in_step(table, store, lines)
   claim are_in_range(bookmarks, table.declared())
   claim result == range_list(0, table.declared().size)
     .find_where(at => table.declared()[at].mailboxes.has(filled) and can_fire(table, store, at))
@@ -219,24 +324,55 @@ fn is_empty<M: Message>(store: Store<M>, mailbox: M.Mailbox, filled: M.Mailbox) 
   mailbox != filled and store.count(mailbox) == 0
 }
 
-// Takes a message from each mailbox of a reaction that can fire.
+// Takes a message from each of a reaction's mailboxes, with the wanted key where it's matched.
 fn take_messages<Label: Owned, M: Message>(
   table: ReactionTable<Label, M.Mailbox>,
   edit store: Store<M>,
   edit lines: Lines<M.MatchKey, M.Mailbox>,
   at: Int,
+  wanted: M.MatchKey?,
 ) -> List<M> {
-  proved require 0 <= at < table.declared().size and can_fire(table, store, at)
+  proved require 0 <= at < table.declared().size
+    and have_messages(store, table.declared()[at].mailboxes)
+  proved require if wanted is some(key) { have_key(store, table.matched_in(at), key) }
+  proved require are_in_step(table, store, lines)
+  claim are_in_step(table, store, lines)
+  claim are_taken(
+    table.declared()[at].mailboxes,
+    table.matched_in(at),
+    wanted,
+    old store,
+    result,
+    store,
+  )
 
   matched = table.matched_at(at)
-  key = if matched.is_empty() { none } else { copy lines.first(at) }
+  mailboxes = table.reaction_at(at).mailboxes
   var messages = List<M>()
-  for mailbox in table.reaction_at(at).mailboxes {
-    message = store.take_oldest(mailbox, if matched.has(mailbox) { key } else { none })
-    if message.match_key() is some(taken) {
-      lines.update(mailbox, taken, store.oldest_serial(mailbox, taken))
+  for done, mailbox in mailboxes {
+    invariant are_in_step(table, store, lines)
+    invariant are_taken(mailboxes[..done], matched, wanted, old store, messages, store)
+
+    spec before = store
+    spec lines_before = lines
+    message = store.take_oldest(mailbox, if matched.has(mailbox) { wanted } else { none })
+    proof turn_is_free(table, before, lines, store, mailbox, message.match_key())
+    if message.match_key() is some(key) {
+      lines.update(mailbox, key, store.oldest_serial(mailbox, key))
     }
 
+    proof stays_in_step(table, before, lines_before, store, lines, mailbox, message.match_key())
+    proof takes_one_more(
+      mailboxes,
+      done,
+      matched,
+      wanted,
+      old store,
+      messages,
+      before,
+      message,
+      store,
+    )
     messages.push(message)
   }
 
@@ -246,7 +382,7 @@ fn take_messages<Label: Owned, M: Message>(
 // Takes back all of a key's waiting messages, from every mailbox, in the order that they were sent.
 // Nothing fires, and the key can be used again.
 pub fn Joins.withdraw(edit self, key: M.MatchKey) -> List<M> {
-  claim identical(@declared(), (old self).declared())
+  claim @has_reactions_of(old self)
 
   // Each mailbox gives up just that key's messages, and the others keep their order.
   claim every mailbox: M.Mailbox {
@@ -257,12 +393,20 @@ pub fn Joins.withdraw(edit self, key: M.MatchKey) -> List<M> {
     identical(@messages_in(mailbox), without_key((old self).messages_in(mailbox), key))
   }
 
+  withdrawn = @store.withdraw(key)
+  spec all = messages_of(withdrawn)
   var messages = List<M>()
-  for entry in take @store.withdraw(key) {
+  for done, entry in take withdrawn {
+    invariant identical(messages, all[..done])
+    invariant has_left(old @lines, @lines, key, all[..done])
+
+    spec before = @lines
     @lines.update(entry.value.mailbox(), key, none)
+    proof leaves_one_more(old @lines, before, @lines, key, all[..done], entry.value)
     messages.push(entry.value)
   }
 
+  proof { (old self).withdrawal(key, all, @store, @lines) }
   messages
 }
 
@@ -320,6 +464,10 @@ pub spec fn Joins.matched_in(self, at: Int) -> Set<M.Mailbox> {
   @reactions.matched_in(at)
 }
 
+pub spec fn Joins.has_reactions_of(self, other: Joins<Label, M>) -> Bool {
+  identical(@reactions, other.reactions)
+}
+
 // The messages that are waiting in a mailbox, oldest first.
 pub spec fn Joins.messages_in(self, mailbox: M.Mailbox) -> [M] { @store.messages_in(mailbox) }
 
@@ -330,10 +478,13 @@ pub spec fn Joins.messages_with(self, sent: M, mailbox: M.Mailbox) -> [M] {
 
 // The position of the earliest reaction that can fire once a message has arrived.
 pub spec fn Joins.winner(self, sent: M) -> Int? {
-  range_list(0, @declared().size).find_where(
-    at => (every mailbox in @declared()[at].mailboxes { @messages_with(sent, mailbox).size > 0 })
-      and (@matched_in(at).size == 0 or any key: M.MatchKey { @is_complete_with(sent, at, key) })
-  )
+  range_list(0, @declared().size).find_where(at => @can_fire_with(sent, at))
+}
+
+pub spec fn Joins.can_fire_with(self, sent: M, at: Int) -> Bool {
+  0 <= at < @declared().size
+    and (every mailbox in @declared()[at].mailboxes { @messages_with(sent, mailbox).size > 0 })
+    and (@matched_in(at).size == 0 or any key: M.MatchKey { @is_complete_with(sent, at, key) })
 }
 
 // Whether each of a reaction's matched mailboxes has a message with a key, once one has arrived.
@@ -341,6 +492,24 @@ pub spec fn Joins.is_complete_with(self, sent: M, at: Int, key: M.MatchKey) -> B
   require 0 <= at < @declared().size
 
   every mailbox in @matched_in(at) { with_key(@messages_with(sent, mailbox), key).size > 0 }
+}
+
+// Whether a key is complete, and every other complete key needs a message that was sent after all
+// of this one's. The store gives a later message a higher serial.
+pub spec fn Joins.goes_first(self, sent: M, at: Int, key: M.MatchKey) -> Bool {
+  require 0 <= at < @declared().size
+
+  @is_complete_with(sent, at, key) and every other: M.MatchKey {
+    if other != key and @is_complete_with(sent, at, other) {
+      any late in @matched_in(at) {
+        every mailbox in @matched_in(at) {
+          @store.oldest_with(sent, mailbox, key) is some(ours)
+            and @store.oldest_with(sent, late, other) is some(theirs)
+            and ours < theirs
+        }
+      }
+    }
+  }
 }
 
 // Whether `taken` is the oldest of `before` with the wanted key, and `after` is all the others in
@@ -404,7 +573,7 @@ spec fn can_fire<Label: Owned, M: Message>(
 }
 
 spec fn have_key<M: Message>(store: Store<M>, mailboxes: Set<M.Mailbox>, key: M.MatchKey) -> Bool {
-  every mailbox in mailboxes { with_key(store.messages_in(mailbox), key).size > 0 }
+  every mailbox in mailboxes { store.oldest(mailbox, key) is not none }
 }
 
 spec fn have_messages<M: Message>(store: Store<M>, mailboxes: [M.Mailbox]) -> Bool {

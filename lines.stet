@@ -4,6 +4,7 @@
 // the lowest turn goes first.
 
 import sorted { SortedMap }
+import ./serials { file_under }
 import ./shrinking_map { ShrinkingMap }
 
 pub type Lines<K: Key + Copy + Owned, Mailbox: Key + Copy + Owned> {
@@ -11,19 +12,79 @@ pub type Lines<K: Key + Copy + Owned, Mailbox: Key + Copy + Owned> {
   // The reactions that are counting on a key's oldest message in a mailbox. Taking that message
   // then costs nothing for any other. One whose line the key has left is dropped when it's next
   // met.
-  watchers: ShrinkingMap<(Mailbox, K), Set<Int>>,
+  watchers: Map<Mailbox, ShrinkingMap<K, Set<Int>>>,
+}
+  claim every at: Int {
+    every key: K {
+      every mailbox: Mailbox {
+        if is_watcher(@watchers, at, mailbox, key) { @lines.has(at) }
+      }
+    }
+  }
+
+pub fn Lines.new() -> Lines<K, Mailbox> {
+  claim every at: Int {
+    every key: K { result.turn(at, key) is none }
+  }
+
+  claim every at: Int {
+    every key: K {
+      every mailbox: Mailbox { not result.watches(at, mailbox, key) }
+    }
+  }
+
+  Lines { lines: Map(), watchers: Map() }
 }
 
-pub fn Lines.new() -> Lines<K, Mailbox> { Lines { lines: Map(), watchers: ShrinkingMap.new() } }
-
 // Returns the key whose turn it is, or none if no key is complete for the reaction.
-pub fn Lines.first(self, at: Int) -> read K? { (try @lines.get(at)).first() }
+pub fn Lines.first(self, at: Int) -> read K? {
+  claim if result is none {
+    every key: K { @turn(at, key) is none }
+  }
+
+  claim if result is some(first) {
+    @turn(at, first) is some(lowest) and every key: K {
+      if key != first and @turn(at, key) is some(turn) { lowest < turn }
+    }
+  }
+
+  (try @lines.get(at)).first()
+}
 
 // Puts a key that has just become complete in a reaction's line.
 pub fn Lines.join(edit self, at: Int, key: K, turn: Int, matched: Set<Mailbox>) {
+  proved require @turn(at, key) is none and every other: K { @turn(at, other) != turn }
+  claim every each: Int {
+    every other: K {
+      @turn(each, other)
+        == if each == at and other == key { turn } else { (old self).turn(each, other) }
+    }
+  }
+
+  claim every each: Int {
+    every other: K {
+      every mailbox: Mailbox {
+        @watches(each, mailbox, other)
+          == ((old self).watches(each, mailbox, other)
+            or (each == at and other == key and matched.has(mailbox)))
+      }
+    }
+  }
+
   @lines.get_or_insert_by(at, () => Line.new()).put(key, turn)
   for mailbox in matched {
-    @watchers.entries.get_or_insert((mailbox, key), Set()).add(at)
+    invariant every each: Int {
+      every other: K {
+        every watched: Mailbox {
+          is_watcher(@watchers, each, watched, other)
+            == ((old self).watches(each, watched, other)
+              or (each == at and other == key and matched.has(watched) and not _rest.has(watched)))
+        }
+      }
+    }
+
+    edit by_key = @watchers.get_or_insert_by(mailbox, () => ShrinkingMap.new())
+    by_key.entries.get_or_insert(key, Set()).add(at)
   }
 }
 
@@ -31,31 +92,157 @@ pub fn Lines.join(edit self, at: Int, key: K, turn: Int, matched: Set<Mailbox>) 
 // now. The key moves back in each line that was counting on that message, or leaves if there's no
 // other.
 pub fn Lines.update(edit self, mailbox: Mailbox, key: K, oldest: Int?) {
-  watchers = @watchers.remove((mailbox, key)) else return
-  for at in watchers {
-    edit line = @lines.get(at) else panic("a watcher has a line")
-    turn = line.remove(key) else continue
-    serial = oldest else continue
-    line.put(key, max(turn, serial))
-    @watchers.entries.get_or_insert((mailbox, key), Set()).add(at)
+  proved require every at: Int {
+    if oldest is not none and @watches(at, mailbox, key) {
+      every other: K { other == key or @turn(at, other) != oldest }
+    }
   }
+
+  claim @follows_update(old self, mailbox, key, oldest)
+
+  edit by_key = @watchers.get(mailbox) else return
+  watchers = by_key.remove(key) else return
+  var remaining = Set<Int>()
+  for at in watchers {
+    invariant every each: Int { @lines.has(each) == (old @lines).has(each) }
+    invariant every each: Int {
+      every other: K {
+        turn_in(@lines, each, other)
+          == if other == key and watchers.has(each) and not _rest.has(each) {
+            moved((old self).turn(each, key), oldest)
+          } else {
+            (old self).turn(each, other)
+          }
+      }
+    }
+
+    invariant every each: Int {
+      remaining.has(each)
+        == (watchers.has(each) and not _rest.has(each) and turn_in(@lines, each, key) is not none)
+    }
+
+    edit line = @lines.get(at) else panic("a watcher has a line")
+    if line.move_back(key, oldest) { remaining.add(at) }
+  }
+
+  if not remaining.is_empty() { by_key.entries[key] = remaining }
 }
 
 type Line<K: Key + Copy + Owned> { turns: ShrinkingMap<K, Int>, order: SortedMap<Int, K> }
   claim @order.is_valid()
+  claim every key, turn in @turns.entries { @order.get(turn) == key }
+  claim every entry in @order.entries() { @turns.entries.get(entry.value) == entry.key }
 
-fn Line.new() -> Line<K> { Line { turns: ShrinkingMap.new(), order: SortedMap.new() } }
+fn Line.new() -> Line<K> {
+  claim every key: K { result.turn(key) is none }
 
-fn Line.first(self) -> read K? { (try @order.first()).value }
+  Line { turns: ShrinkingMap.new(), order: SortedMap.new() }
+}
+
+fn Line.first(self) -> read K? {
+  claim if result is none {
+    every key: K { @turn(key) is none }
+  }
+
+  claim if result is some(first) {
+    @turn(first) is some(lowest) and every key: K {
+      if key != first and @turn(key) is some(turn) { lowest < turn }
+    }
+  }
+
+  (try @order.first()).value
+}
 
 fn Line.put(edit self, key: K, turn: Int) {
+  proved require @turn(key) is none and every other: K { @turn(other) != turn }
+  claim every other: K {
+    @turn(other) == if other == key { turn } else { (old self).turn(other) }
+  }
+
   @turns.entries[key] = turn
-  _ = @order.put(turn, key)
+  file_under(edit @order, turn, key)
 }
 
 // Returns the turn that the key had.
 fn Line.remove(edit self, key: K) -> Int? {
+  claim result == (old self).turn(key)
+  claim every other: K {
+    @turn(other) == if other == key { none } else { (old self).turn(other) }
+  }
+
   turn = try @turns.remove(key)
   _ = @order.remove(turn)
   turn
+}
+
+// Returns whether the key is still in line.
+fn Line.move_back(edit self, key: K, oldest: Int?) -> Bool {
+  proved require oldest is none or every other: K { other == key or @turn(other) != oldest }
+  claim result == (@turn(key) is not none)
+  claim every other: K {
+    @turn(other)
+      == if other == key { moved((old self).turn(key), oldest) } else { (old self).turn(other) }
+  }
+
+  turn = @remove(key) else return false
+  @put(key, max(turn, oldest else return false))
+  true
+}
+
+// The claims above are written in terms of these definitions, which are never compiled.
+
+// A key's turn in a reaction's line, or none if it isn't standing there.
+pub spec fn Lines.turn(self, at: Int, key: K) -> Int? { turn_in(@lines, at, key) }
+
+pub spec fn Lines.watches(self, at: Int, mailbox: Mailbox, key: K) -> Bool {
+  is_watcher(@watchers, at, mailbox, key)
+}
+
+// Whether just this key has moved, in just the lines that were watching the mailbox.
+pub spec fn Lines.follows_update(
+  self,
+  before: Lines<K, Mailbox>,
+  mailbox: Mailbox,
+  key: K,
+  oldest: Int?,
+) -> Bool {
+  (every at: Int {
+    every other: K {
+      @turn(at, other)
+        == if other == key and before.watches(at, mailbox, key) {
+          moved(before.turn(at, key), oldest)
+        } else {
+          before.turn(at, other)
+        }
+    }
+  })
+    and every at: Int {
+      every other: K {
+        every watched: Mailbox {
+          @watches(at, watched, other)
+            == (before.watches(at, watched, other)
+              and (other != key or watched != mailbox or @turn(at, key) is not none))
+        }
+      }
+    }
+}
+
+// A key's turn, once one of its matched mailboxes has a different oldest message.
+pub spec fn moved(turn: Int?, oldest: Int?) -> Int? {
+  if turn is some(before) and oldest is some(serial) { max(before, serial) } else { none }
+}
+
+spec fn Line.turn(self, key: K) -> Int? { @turns.entries.get(key) }
+
+spec fn turn_in<K: Key + Copy + Owned>(lines: Map<Int, Line<K>>, at: Int, key: K) -> Int? {
+  if lines.get(at) is some(line) { line.turn(key) } else { none }
+}
+
+spec fn is_watcher<K: Key + Copy + Owned, Mailbox: Key + Copy + Owned>(
+  watchers: Map<Mailbox, ShrinkingMap<K, Set<Int>>>,
+  at: Int,
+  mailbox: Mailbox,
+  key: K,
+) -> Bool {
+  watchers.get(mailbox) is some(by_key) and by_key.entries.get(key) is some(found) and found.has(at)
 }

@@ -34,5 +34,5 @@ test "a key leaves when a matched mailbox runs out, and nothing is kept once the
   expect lines.first(0) == 'B'
 
   for mailbox in "pq".chars { lines.update(mailbox, 'B', none) }
-  expect lines.first(0) is none and lines.watchers.entries.is_empty()
+  expect lines.first(0) is none and lines.watchers.all((_, by_key) => by_key.entries.is_empty())
 }

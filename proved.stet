@@ -2,6 +2,7 @@
 // This file has no "pub module" line, so the package's users can't import it.
 import ./joins { BadReaction, Joins, Message, Reaction, addressed_to }
 import ./reactions { ReactionTable, are_distinct, is_well_formed }
+import ./serials { too_many_messages }
 
 // Makes a Joins, sends it any messages and ends it. Returns what the firings consumed, followed by
 // what was left. The messages needn't be of a type that can be copied.
@@ -10,7 +11,7 @@ pub fn run_to_the_end<Label: Copy + Owned, M: Message>(
   take sent: List<M>,
 ) -> List<M> fails BadReaction {
   // The other claims are about calls that return, so a send that gave up would keep them all.
-  claim never panics
+  claim never panics except [too_many_messages]
   claim terminates
   claim succeeds == every reaction in old declared { is_well_formed(reaction.mailboxes) }
 
@@ -27,11 +28,29 @@ pub fn run_to_the_end<Label: Copy + Owned, M: Message>(
   returned
 }
 
+pub data Keyless<M: Message> { message: M }
+
+Keyless<M> is Message {
+  fn mailbox(self) -> M.Mailbox { @message.mailbox() }
+}
+
+// Messages of a type that has no keys are never numbered, so there can't be too many.
+pub fn run_without_keys<Label: Copy + Owned, M: Message>(
+  take declared: List<Reaction<Label, M.Mailbox>>,
+  take sent: List<Keyless<M>>,
+) -> List<Keyless<M>> fails BadReaction {
+  claim never panics
+
+  run_to_the_end(declared, sent)
+}
+
 // Sends any messages, and returns all that the firings consumed.
 pub fn send_all<Label: Copy + Owned, M: Message>(
   edit joins: Joins<Label, M>,
   take sent: List<M>,
 ) -> List<M> {
+  proved require matches_nothing(joins)
+
   // No message is lost, made up, used twice or overtaken. For each mailbox, what was consumed and
   // then what's still waiting is exactly what was put in, in the same order.
   claim every mailbox: M.Mailbox {
@@ -43,6 +62,7 @@ pub fn send_all<Label: Copy + Owned, M: Message>(
 
   var consumed = List<M>()
   for done, message in take sent {
+    invariant joins.has_reactions_of(old joins)
     invariant every mailbox: M.Mailbox {
       identical(
         addressed_to(consumed, mailbox) + joins.messages_in(mailbox),
@@ -60,6 +80,8 @@ fn send_one<Label: Copy + Owned, M: Message>(
   edit joins: Joins<Label, M>,
   take message: M,
 ) -> List<M> {
+  proved require matches_nothing(joins)
+  claim joins.has_reactions_of(old joins)
   claim every mailbox: M.Mailbox {
     identical(
       addressed_to(result, mailbox) + joins.messages_in(mailbox),
@@ -83,6 +105,10 @@ fn send_one<Label: Copy + Owned, M: Message>(
   firing.messages
 }
 
+spec fn matches_nothing<Label: Copy + Owned, M: Message>(joins: Joins<Label, M>) -> Bool {
+  every at in 0..joins.declared().size { joins.matched_in(at).size == 0 }
+}
+
 proof fn one_from_each<M: Message>(messages: [M], named: [M.Mailbox], mailbox: M.Mailbox) {
   require are_distinct(named), messages.size == named.size
   require every i in 0..named.size { messages[i].mailbox() == named[i] }
@@ -96,29 +122,40 @@ proof fn one_from_each<M: Message>(messages: [M], named: [M.Mailbox], mailbox: M
   }
 }
 
-// Looks into a mailbox in both of the ways that a user can.
+// Looks into a mailbox in each of the ways that a user can.
 pub fn look_into<Label: Copy + Owned, M: Message + Copy>(
   joins: Joins<Label, M>,
   mailbox: M.Mailbox,
-) -> (Size, List<M>) {
-  // What the two calls claim for themselves would still hold if they gave up on a long queue.
+  key: M.MatchKey,
+) -> (Size, List<M>, Size, List<M>) {
+  // What the calls claim for themselves would still hold if they gave up on a long queue.
   claim never panics
   claim terminates
 
-  (joins.waiting_count(mailbox), joins.waiting(mailbox))
+  (
+    joins.waiting_count(mailbox),
+    joins.waiting(mailbox),
+    joins.waiting_count_with_key(mailbox, key),
+    joins.waiting_with_key(mailbox, key),
+  )
 }
 
 // A claim about calls can't see into an unknown `mailbox` method, so the next one needs a real
 // type.
-pub data Letter { to: Int, serial: Int }
+pub data Letter { to: Int, key: Int? }
 
 Letter is Message {
   fn mailbox(self) -> Int { @to }
+  fn match_key(self) -> Int? { @key }
 }
 
 pub fn send_letter(edit joins: Joins<Int, Letter>, letter: Letter) {
   // A send never reads a reaction that doesn't name its mailbox, even to skip it.
   claim before ReactionTable<Int, Int>.reaction_at(_, at) {
+    (old joins).declared()[at].mailboxes.has(letter.to)
+  }
+
+  claim before ReactionTable<Int, Int>.matched_at(_, at) {
     (old joins).declared()[at].mailboxes.has(letter.to)
   }
 

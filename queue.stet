@@ -1,7 +1,10 @@
 // One mailbox's messages, oldest first, with an index by key.
 
+part proofs/queue
+
 import sorted { Entry, SortedMap }
-import ./joins { Message, with_key, without_key }
+import ./joins { Message, takes_oldest, with_key, without_key }
+import ./serials { file_under, too_many_messages }
 import ./shrinking_map { ShrinkingMap }
 
 // A message with a key may leave from the middle, so it's filed under a serial, and later messages
@@ -13,22 +16,33 @@ pub type Queue<M: Message> {
 }
   claim @numbered.is_valid()
   claim every message in @plain.items() { message.match_key() is none }
+  claim @numbered.size == 0 or any message: M { message.match_key() is not none }
 
   // The index has just each key's messages, in order, and keeps nothing for a key that has gone.
   claim every key: M.MatchKey {
-    indexed(@serials, key) == serials_among(@numbered.entries(), key)
+    indexed(@serials, key) == serials_of(having_key(@numbered.entries(), key))
   }
+
   claim every _, serials in @serials.entries { serials.size > 0 }
 
 pub fn Queue.new() -> Queue<M> {
-  claim result.items().size == 0
+  claim result.items().size == 0 and result.entries().size == 0
 
   Queue { plain: Deque(), numbered: SortedMap.new(), serials: ShrinkingMap.new() }
 }
 
 pub fn Queue.push(edit self, take message: M, edit next_serial: Int) {
-  proved require every entry in @entries() { entry.key < next_serial }
-  claim identical(@items(), (old self).items() + [old message])
+  proved require @is_below(next_serial)
+  spec sent = old message
+
+  claim identical(@items(), (old self).items() + [sent])
+  claim @is_below(next_serial)
+  claim old next_serial <= next_serial <= old next_serial + 1
+  claim sent.match_key() is none or next_serial > old next_serial
+  claim every key: M.MatchKey {
+    @serials_for(key)
+      == (old self).serials_for(key) + if sent.match_key() == key { [old next_serial] } else { [] }
+  }
 
   if message.match_key() is some(key) {
     @serials.entries.get_or_insert(key, Deque()).push_back(next_serial)
@@ -37,13 +51,18 @@ pub fn Queue.push(edit self, take message: M, edit next_serial: Int) {
     return
   }
 
-  _ = @numbered.put(next_serial, message)
+  spec before = @numbered.entries()
+  proof puts_last(before, Entry { key: next_serial, value: sent })
+  if next_serial == Int.max_value() { too_many_messages() }
+  file_under(edit @numbered, next_serial, message)
+  prove identical(@numbered.entries(), before + [Entry { key: next_serial, value: sent }])
   next_serial += 1
 }
 
 pub fn Queue.take_oldest(edit self) -> M {
   proved require @items().size > 0
   claim identical([result] + @items(), (old self).items())
+  claim @follows_removal(old self, result)
 
   if @plain.pop_front() is some(message) { return message }
   oldest = @numbered.pop_first() else panic("the queue has a message")
@@ -52,25 +71,78 @@ pub fn Queue.take_oldest(edit self) -> M {
 }
 
 // Returns the key's oldest message, with its serial.
-pub fn Queue.take_with_key(edit self, key: M.MatchKey) -> Entry<Int, M> {
-  proved require with_key(@items(), key).size > 0
+pub fn Queue.take_with_key(edit self, key: M.MatchKey) -> Entry<Int, M>? {
+  claim (result is none) == (with_key((old self).items(), key).size == 0)
+  claim if result is some(entry) {
+    takes_oldest((old self).items(), key, entry.value, @items())
+      and @follows_removal(old self, entry.value)
+      and identical([entry] + @entries_with(key), (old self).entries_with(key))
+  } else {
+    identical(self, old self)
+  }
 
+  proof @index_agrees(key)
+  if not @serials.entries.has(key) { return none }
+
+  spec before = @numbered.entries()
+  spec at = before.find_where(entry => entry.value.match_key() == key) else 0
+  proof first_with_key(before, key, at)
+  proof @numbered.is_ascending_when_valid()
+  proof removes_at(before, at)
   serial = take_serial(edit @serials, key)
   message = @numbered.remove(serial) else panic("the index has only waiting messages")
+  prove identical(@numbered.entries(), before.without(at))
+  prove identical(message, before[at].value)
+  prove (old self).items().find_where(each => each.match_key() == key) == @plain.size + at
   Entry { key: serial, value: message }
 }
 
+// Returns all of the key's messages, with their serials.
 pub fn Queue.withdraw(edit self, key: M.MatchKey) -> List<Entry<Int, M>> {
-  claim identical(result.map(entry => entry.value), with_key((old self).items(), key))
+  claim identical(result, (old self).entries_with(key))
   claim identical(@items(), without_key((old self).items(), key))
+  claim every other: M.MatchKey {
+    @serials_for(other) == if other == key { [] } else { (old self).serials_for(other) }
+  }
+
+  claim every limit: Int {
+    if (old self).is_below(limit) { @is_below(limit) }
+  }
 
   var withdrawn = List<Entry<Int, M>>()
-  for _ in 0..@count_with_key(key) { withdrawn.push(@take_with_key(key)) }
+  while @count_with_key(key) > 0 {
+    decreases @items().size
+    invariant identical(withdrawn + @entries_with(key), (old self).entries_with(key))
+    invariant identical(without_key(@items(), key), without_key((old self).items(), key))
+    invariant every other: M.MatchKey {
+      other == key or @serials_for(other) == (old self).serials_for(other)
+    }
+
+    invariant every limit: Int {
+      if (old self).is_below(limit) { @is_below(limit) }
+    }
+
+    spec before = @items()
+    entry = @take_with_key(key) else panic("the key has a message")
+    proof keeps_other_keys(before, key, entry.value, @items())
+    withdrawn.push(entry)
+  }
+
+  proof @index_agrees(key)
   withdrawn
 }
 
 // Removes a key's oldest serial from the index.
 fn take_serial<K: Key + Copy + Owned>(edit index: ShrinkingMap<K, Deque<Int>>, key: K) -> Int {
+  proved require indexed(index, key).size > 0
+  proved require every _, serials in index.entries { serials.size > 0 }
+  claim [result] + indexed(index, key) == indexed(old index, key)
+  claim every other: K {
+    other == key or indexed(index, other) == indexed(old index, other)
+  }
+
+  claim every _, serials in index.entries { serials.size > 0 }
+
   edit serials = index.entries.get(key) else panic("a waiting message's key is in the index")
   serial = serials.pop_front() else panic("a key in the index has a message")
   if serials.is_empty() { _ = index.remove(key) }
@@ -86,10 +158,13 @@ pub fn Queue.count(self) -> Size {
 pub fn Queue.count_with_key(self, key: M.MatchKey) -> Size {
   claim result == with_key(@items(), key).size
 
+  proof @index_agrees(key)
   @serials.entries.get(key)?.size else 0
 }
 
 pub fn Queue.oldest_serial(self, key: M.MatchKey) -> Int? {
+  claim result == @serials_for(key).first()
+
   try (try @serials.entries.get(key)).first()
 }
 
@@ -102,27 +177,75 @@ pub fn Queue.list<M: Message + Copy>(self) -> List<M> {
 pub fn Queue.list_with_key<M: Message + Copy>(self, key: M.MatchKey) -> List<M> {
   claim identical(result, with_key(@items(), key))
 
+  proof @index_agrees(key)
+  proof @finds_by_serial(key)
   serials = @serials.entries.get(key) else return []
-  serials.map(serial => @numbered.get(serial) else panic("the index has only waiting messages"))
+  var messages = List<M>()
+  for done, serial in serials {
+    invariant identical(messages, messages_of(@entries_with(key))[..done])
+
+    prove serial == @entries_with(key)[done].key
+    messages.push(@numbered.get(serial) else panic("the index has only waiting messages"))
+  }
+
+  messages
 }
 
 pub fn Queue.into_list(take self) -> List<M> {
   claim identical(result, (old self).items())
 
   var messages = (take @plain).into_list(), rest = take @numbered
-  while rest.pop_first() is some(entry) { messages.push(entry.value) }
+  while rest.pop_first() is some(entry) {
+    invariant rest.is_valid()
+    invariant identical(messages + messages_of(rest.entries()), (old self).items())
+
+    messages.push(entry.value)
+  }
+
   messages
 }
 
 // The claims above are written in terms of these definitions, which are never compiled.
 
-pub spec fn Queue.items(self) -> [M] { @plain.items() + @entries().map(entry => entry.value) }
+pub spec fn Queue.items(self) -> [M] { @plain.items() + messages_of(@entries()) }
 
 // The numbered messages, with their serials. Every message that has a key is among them.
 pub spec fn Queue.entries(self) -> [Entry<Int, M>] { @numbered.entries() }
 
-spec fn serials_among<M: Message>(entries: [Entry<Int, M>], key: M.MatchKey) -> [Int] {
-  entries.filter(entry => entry.value.match_key() == key).map(entry => entry.key)
+pub spec fn Queue.entries_with(self, key: M.MatchKey) -> [Entry<Int, M>] {
+  having_key(@entries(), key)
+}
+
+pub spec fn Queue.serials_for(self, key: M.MatchKey) -> [Int] { serials_of(@entries_with(key)) }
+
+pub spec fn Queue.is_below(self, limit: Int) -> Bool {
+  every entry in @entries() { entry.key < limit }
+}
+
+// Whether the taken message's key has lost its oldest serial, and nothing else has changed serial.
+pub spec fn Queue.follows_removal(self, before: Queue<M>, taken: M) -> Bool {
+  (every key: M.MatchKey {
+    if taken.match_key() == key {
+      before.serials_for(key).size > 0 and @serials_for(key) == before.serials_for(key)[1..]
+    } else {
+      @serials_for(key) == before.serials_for(key)
+    }
+  })
+    and every limit: Int {
+      if before.is_below(limit) { @is_below(limit) }
+    }
+}
+
+pub spec fn messages_of<M: Message>(entries: [Entry<Int, M>]) -> [M] {
+  entries.map(entry => entry.value)
+}
+
+pub spec fn serials_of<M: Message>(entries: [Entry<Int, M>]) -> [Int] {
+  entries.map(entry => entry.key)
+}
+
+spec fn having_key<M: Message>(entries: [Entry<Int, M>], key: M.MatchKey) -> [Entry<Int, M>] {
+  entries.filter(entry => entry.value.match_key() == key)
 }
 
 spec fn indexed<K: Key + Copy + Owned>(index: ShrinkingMap<K, Deque<Int>>, key: K) -> [Int] {

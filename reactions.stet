@@ -81,6 +81,19 @@ pub fn ReactionTable.new(
 pub fn ReactionTable.with_keys<Label: Copy + Owned, Mailbox: Key + Copy + Owned>(
   declared: [KeyedReaction<Label, Mailbox>],
 ) -> ReactionTable<Label, Mailbox> fails BadReaction {
+  claim succeeds == every reaction in declared { is_well_formed(unmarked(reaction).mailboxes) }
+  claim if fails problem {
+    is_first_problem(problem, declared.map(reaction => unmarked(reaction)))
+  }
+
+  claim if succeeds {
+    identical(result.declared(), declared.map(reaction => unmarked(reaction)))
+  }
+
+  claim if succeeds {
+    every at, reaction in declared { are_marked(result.matched_in(at), reaction) }
+  }
+
   var table = ReactionTable<Label, Mailbox>.new(declared.map(without_marks))
   table.matched = declared.map(matched_by)
   table
@@ -89,14 +102,23 @@ pub fn ReactionTable.with_keys<Label: Copy + Owned, Mailbox: Key + Copy + Owned>
 fn without_marks<Label: Copy + Owned, Mailbox: Copy + Owned>(
   reaction: KeyedReaction<Label, Mailbox>,
 ) -> Reaction<Label, Mailbox> {
+  claim identical(result, unmarked(reaction))
+
   Reaction { label: reaction.label, mailboxes: reaction.mailboxes.map(marked => marked.mailbox()) }
 }
 
 fn matched_by<Label: Owned, Mailbox: Key + Copy + Owned>(
   reaction: KeyedReaction<Label, Mailbox>,
 ) -> Set<Mailbox> {
+  claim are_marked(result, reaction)
+  claim every mailbox in result { unmarked(reaction).mailboxes.has(mailbox) }
+
   var matched = Set<Mailbox>()
-  for marked in reaction.mailboxes {
+  for done, marked in reaction.mailboxes {
+    invariant every mailbox: Mailbox {
+      matched.has(mailbox) == reaction.mailboxes[..done].has(:matched(mailbox))
+    }
+
     if marked is :matched(mailbox) { matched.add(mailbox) }
   }
 
@@ -170,6 +192,28 @@ pub spec fn ReactionTable.matched_in(self, at: Int) -> Set<Mailbox> {
   require 0 <= at < @declared().size
 
   @matched[at]
+}
+
+pub spec fn unmarked<Label: Owned, Mailbox: Copy + Owned>(
+  reaction: KeyedReaction<Label, Mailbox>,
+) -> Reaction<Label, Mailbox> {
+  Reaction {
+    label: reaction.label,
+    mailboxes: reaction.mailboxes.map(marked => match marked {
+      :matched(mailbox) => mailbox
+      :unmatched(mailbox) => mailbox
+    }),
+  }
+}
+
+// Whether these are just the mailboxes that a reaction marks as matched.
+pub spec fn are_marked<Label: Owned, Mailbox: Key + Owned>(
+  matched: Set<Mailbox>,
+  reaction: KeyedReaction<Label, Mailbox>,
+) -> Bool {
+  every mailbox: Mailbox {
+    matched.has(mailbox) == reaction.mailboxes.has(:matched(mailbox))
+  }
 }
 
 pub spec fn is_well_formed<Mailbox: Key>(mailboxes: [Mailbox]) -> Bool {

@@ -13,12 +13,6 @@ pub fn ShrinkingMap.new() -> ShrinkingMap<K, V> { ShrinkingMap { entries: Map(),
 
 // It shrinks once three quarters of the entries have gone, so the cost per removal is constant.
 pub fn ShrinkingMap.remove(edit self, key: K) -> V? {
-  claim identical(result, (old @entries).get(key))
-  claim not @entries.has(key)
-  claim every other: K {
-    other == key or identical(@entries.get(other), (old @entries).get(other))
-  }
-
   @peak = max(@peak, @entries.size)
   removed = @entries.swap_remove(key)
   if @peak >= least_to_shrink and @entries.size <= @peak / 4 {

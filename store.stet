@@ -1,8 +1,10 @@
 // The messages that are waiting, by mailbox. Nothing here knows about reactions.
 
+part proofs/store
+
 import sorted { Entry }
 import ./joins { Message, addressed_to, are_grouped, takes_oldest, with_key, without_key }
-import ./queue { Queue }
+import ./queue { Queue, messages_of }
 import ./shrinking_map { ShrinkingMap }
 
 pub type Store<M: Message> {
@@ -16,9 +18,18 @@ pub type Store<M: Message> {
     every message in queued(@queues, mailbox) { message.mailbox() == mailbox }
   }
 
-  claim every mailbox: M.Mailbox {
-    every entry in numbered(@queues, mailbox) { entry.key < @next_serial }
+  // Serials rise as messages are added, so two keys never share one.
+  claim every _, queue in @queues.entries { queue.is_below(@next_serial) }
+  claim are_apart(@queues)
+
+  // `holders` has just the mailboxes that hold each key, and keeps nothing for a key that has gone.
+  claim every key: M.MatchKey {
+    every mailbox: M.Mailbox {
+      is_holder(@holders, key, mailbox) == (serials_in(@queues, mailbox, key).size > 0)
+    }
   }
+
+  claim every _, mailboxes in @holders.entries { mailboxes.size > 0 }
 
 pub fn Store.new() -> Store<M> {
   claim every mailbox: M.Mailbox { result.messages_in(mailbox).size == 0 }
@@ -42,6 +53,18 @@ pub fn Store.add(edit self, take message: M) -> Bool {
     identical(@messages_in(mailbox), (old self).messages_with(sent, mailbox))
   }
 
+  // Its serial is higher than any other.
+  claim every mailbox: M.Mailbox {
+    every key: M.MatchKey {
+      @oldest(mailbox, key) == (old self).oldest_with(sent, mailbox, key)
+    }
+  }
+
+  proof @serials_are_below()
+  prove if sent.match_key() is some(key) {
+    (@oldest(sent.mailbox(), key) is none) == (with_key(others, key).size == 0)
+  }
+
   mailbox = message.mailbox()
   edit queue = @queues.entries.get_or_insert_by(mailbox, () => Queue.new())
   is_first = if message.match_key() is some(key) {
@@ -51,6 +74,14 @@ pub fn Store.add(edit self, take message: M) -> Bool {
   }
 
   queue.push(message, edit @next_serial)
+  prove every each: M.Mailbox {
+    every key: M.MatchKey {
+      serials_in(@queues, each, key)
+        == serials_in(old @queues, each, key)
+          + if each == mailbox and sent.match_key() == key { [old @next_serial] } else { [] }
+    }
+  }
+
   is_first
 }
 
@@ -67,20 +98,41 @@ pub fn Store.take_oldest(edit self, mailbox: M.Mailbox, wanted: M.MatchKey?) -> 
     other == mailbox or identical(@messages_in(other), (old self).messages_in(other))
   }
 
-  edit queue = @queues.entries[mailbox]
-  message = if wanted is some(key) { queue.take_with_key(key).value } else { queue.take_oldest() }
-  if message.match_key() is some(key) and queue.count_with_key(key) == 0 {
+  claim result.mailbox() == mailbox
+  claim wanted is none or result.match_key() == wanted
+
+  claim @follows_taking(old self, mailbox, result.match_key())
+
+  edit queue = @queues.entries.get(mailbox) else panic("a ready reaction's mailbox has a message")
+  spec before = queue
+  message = match wanted {
+    some(key) => (queue.take_with_key(key) else panic("a complete key has a message")).value
+    none => queue.take_oldest()
+  }
+
+  proof if message.match_key() is some(key) { before.serials_rise(key) }
+  if message.match_key() is some(key) and queue.oldest_serial(key) is none {
     remove_holder(edit @holders, key, mailbox)
   }
 
   message
 }
 
-fn remove_holder<K: Key + Copy + Owned, Mailbox: Key + Owned>(
+fn remove_holder<K: Key + Copy + Owned, Mailbox: Key + Copy + Owned>(
   edit holders: ShrinkingMap<K, Set<Mailbox>>,
   key: K,
   mailbox: Mailbox,
 ) {
+  proved require is_holder(holders, key, mailbox)
+  proved require every _, mailboxes in holders.entries { mailboxes.size > 0 }
+  claim every _, mailboxes in holders.entries { mailboxes.size > 0 }
+  claim every each: K {
+    every other: Mailbox {
+      is_holder(holders, each, other)
+        == (is_holder(old holders, each, other) and (each != key or other != mailbox))
+    }
+  }
+
   edit mailboxes = holders.entries.get(key) else panic("a mailbox held the key")
   mailboxes.swap_remove(mailbox)
   if mailboxes.is_empty() { _ = holders.remove(key) }
@@ -92,17 +144,115 @@ pub fn Store.withdraw(edit self, key: M.MatchKey) -> List<Entry<Int, M>> {
     identical(@messages_in(mailbox), without_key((old self).messages_in(mailbox), key))
   }
 
-  var withdrawn = List<Entry<Int, M>>()
-  mailboxes = @holders.remove(key) else return []
-  for mailbox in mailboxes {
-    edit queue = @queues.entries.get(mailbox) else panic("the mailbox holds the key")
-    withdrawn.append(queue.withdraw(key))
-
-    // A mailbox may be picked by its messages' key, and then it has to go when the key does.
-    if queue.count() == 0 { _ = @queues.remove(mailbox) }
+  claim every mailbox: M.Mailbox {
+    identical(from_mailbox(result, mailbox), entries_in(old @queues, mailbox, key))
   }
 
+  claim every j in 0..result.size {
+    every i in 0..j { result[i].key <= result[j].key }
+  }
+
+  claim every mailbox: M.Mailbox {
+    identical(
+      addressed_to(messages_of(result), mailbox),
+      with_key((old self).messages_in(mailbox), key),
+    )
+  }
+
+  claim every mailbox: M.Mailbox {
+    every other: M.MatchKey {
+      @oldest(mailbox, other) == if other == key { none } else { (old self).oldest(mailbox, other) }
+    }
+  }
+
+  var withdrawn = List<Entry<Int, M>>()
+  mailboxes = @holders.remove(key) else Set()
+  for mailbox in mailboxes {
+    invariant every each: M.Mailbox {
+      if mailboxes.has(each) and not _rest.has(each) {
+        identical(queued(@queues, each), without_key(queued(old @queues, each), key))
+          and identical(from_mailbox(withdrawn, each), entries_in(old @queues, each, key))
+      } else {
+        identical(@queues.entries.get(each), (old @queues).entries.get(each))
+          and from_mailbox(withdrawn, each).size == 0
+      }
+    }
+
+    invariant every each: M.Mailbox {
+      every other: M.MatchKey {
+        serials_in(@queues, each, other)
+          == if other == key and mailboxes.has(each) and not _rest.has(each) {
+            []
+          } else {
+            serials_in(old @queues, each, other)
+          }
+      }
+    }
+
+    invariant every _, queue in @queues.entries { queue.is_below(@next_serial) }
+
+    proof { (old self).entries_stay_home(mailbox, key) }
+    withdrawn.append(withdraw_from(edit @queues, mailbox, key))
+  }
+
+  prove every each: M.Mailbox {
+    identical(queued(@queues, each), without_key(queued(old @queues, each), key))
+      and identical(from_mailbox(withdrawn, each), entries_in(old @queues, each, key))
+  } by {
+    (old self).describes_key(each, key)
+  }
+
+  spec unsorted = withdrawn
   withdrawn.sort_by(entry => entry.key)
+  prove every each: M.Mailbox {
+    identical(from_mailbox(withdrawn, each), entries_in(old @queues, each, key))
+  } by {
+    (old self).describes_key(each, key)
+    sorting_keeps_order(unsorted, withdrawn, each)
+  }
+
+  prove every each: M.Mailbox {
+    identical(
+      addressed_to(messages_of(withdrawn), each),
+      with_key((old self).messages_in(each), key),
+    )
+  } by {
+    (old self).describes_key(each, key)
+    addresses_agree(withdrawn, each)
+  }
+
+  withdrawn
+}
+
+fn withdraw_from<M: Message>(
+  edit queues: ShrinkingMap<M.Mailbox, Queue<M>>,
+  mailbox: M.Mailbox,
+  key: M.MatchKey,
+) -> List<Entry<Int, M>> {
+  proved require queues.entries.has(mailbox)
+  claim identical(result, entries_in(old queues, mailbox, key))
+  claim identical(queued(queues, mailbox), without_key(queued(old queues, mailbox), key))
+  claim every other: M.MatchKey {
+    serials_in(queues, mailbox, other)
+      == if other == key { [] } else { serials_in(old queues, mailbox, other) }
+  }
+
+  claim every limit: Int {
+    if (old queues).entries[mailbox].is_below(limit)
+        and queues.entries.get(mailbox) is some(queue) {
+      queue.is_below(limit)
+    }
+  }
+
+  claim every other: M.Mailbox {
+    other == mailbox or identical(queues.entries.get(other), (old queues).entries.get(other))
+  }
+
+  edit queue = queues.entries.get(mailbox) else panic("the mailbox holds the key")
+  withdrawn = queue.withdraw(key)
+
+  // A mailbox may be picked by its messages' key, and then it has to go when the key does.
+  if queue.count() == 0 { _ = queues.remove(mailbox) }
   withdrawn
 }
 
@@ -126,6 +276,8 @@ pub fn Store.count_with_key(self, mailbox: M.Mailbox, key: M.MatchKey) -> Size {
 
 // Returns the serial of a key's oldest message in a mailbox, or none if it has none there.
 pub fn Store.oldest_serial(self, mailbox: M.Mailbox, key: M.MatchKey) -> Int? {
+  claim result == @oldest(mailbox, key)
+
   (try @queues.entries.get(mailbox)).oldest_serial(key)
 }
 
@@ -178,13 +330,90 @@ pub spec fn Store.messages_with(self, sent: M, mailbox: M.Mailbox) -> [M] {
   if sent.mailbox() == mailbox { @messages_in(mailbox) + [sent] } else { @messages_in(mailbox) }
 }
 
+// The serial of a key's oldest message in a mailbox. Of two messages, the one that was added later
+// has the higher serial.
+pub spec fn Store.oldest(self, mailbox: M.Mailbox, key: M.MatchKey) -> Int? {
+  claim (result is none) == (with_key(@messages_in(mailbox), key).size == 0)
+  claim if result is some(serial) { serial < @next_serial }
+
+  proof if @queues.entries.get(mailbox) is some(queue) {
+    queue.index_agrees(key)
+    queue.serials_rise(key)
+  }
+
+  serials_in(@queues, mailbox, key).first()
+}
+
+// The same, once another message has been added.
+pub spec fn Store.oldest_with(self, sent: M, mailbox: M.Mailbox, key: M.MatchKey) -> Int? {
+  if @oldest(mailbox, key) is none and sent.mailbox() == mailbox and sent.match_key() == key {
+    @next_serial
+  } else {
+    @oldest(mailbox, key)
+  }
+}
+
+// Whether only the taken key has a different oldest message in any mailbox, and that's a newer one.
+pub spec fn Store.follows_taking(
+  self,
+  before: Store<M>,
+  mailbox: M.Mailbox,
+  taken: M.MatchKey?,
+) -> Bool {
+  every each: M.Mailbox {
+    every key: M.MatchKey {
+      if each == mailbox and taken == key {
+        before.oldest(each, key) is some(gone)
+          and (if @oldest(each, key) is some(next) { next > gone })
+      } else {
+        @oldest(each, key) == before.oldest(each, key)
+      }
+    }
+  }
+}
+
 spec fn queued<M: Message>(queues: ShrinkingMap<M.Mailbox, Queue<M>>, mailbox: M.Mailbox) -> [M] {
   if queues.entries.get(mailbox) is some(queue) { queue.items() } else { [] }
 }
 
-spec fn numbered<M: Message>(
+spec fn entries_in<M: Message>(
   queues: ShrinkingMap<M.Mailbox, Queue<M>>,
   mailbox: M.Mailbox,
+  key: M.MatchKey,
 ) -> [Entry<Int, M>] {
-  if queues.entries.get(mailbox) is some(queue) { queue.entries() } else { [] }
+  if queues.entries.get(mailbox) is some(queue) { queue.entries_with(key) } else { [] }
+}
+
+spec fn serials_in<M: Message>(
+  queues: ShrinkingMap<M.Mailbox, Queue<M>>,
+  mailbox: M.Mailbox,
+  key: M.MatchKey,
+) -> [Int] {
+  if queues.entries.get(mailbox) is some(queue) { queue.serials_for(key) } else { [] }
+}
+
+spec fn from_mailbox<M: Message>(entries: [Entry<Int, M>], mailbox: M.Mailbox) -> [Entry<Int, M>] {
+  entries.filter(entry => entry.value.mailbox() == mailbox)
+}
+
+spec fn are_apart<M: Message>(queues: ShrinkingMap<M.Mailbox, Queue<M>>) -> Bool {
+  every mailbox: M.Mailbox {
+    every key: M.MatchKey {
+      every other_mailbox: M.Mailbox {
+        every other_key: M.MatchKey {
+          key == other_key or every serial in serials_in(queues, mailbox, key) {
+            not serials_in(queues, other_mailbox, other_key).has(serial)
+          }
+        }
+      }
+    }
+  }
+}
+
+spec fn is_holder<K: Key + Copy + Owned, Mailbox: Key + Owned>(
+  holders: ShrinkingMap<K, Set<Mailbox>>,
+  key: K,
+  mailbox: Mailbox,
+) -> Bool {
+  holders.entries.get(key) is some(mailboxes) and mailboxes.has(mailbox)
 }
