@@ -10,6 +10,7 @@ must only panic explicitly
 
 part proofs/joins
 
+import sorted { Entry }
 import ./lines { Lines }
 import ./reactions { ReactionTable, are_marked, is_first_problem, is_well_formed, unmarked }
 import ./queue { messages_of }
@@ -391,6 +392,11 @@ pub fn Joins.withdraw(edit self, key: M.MatchKey) -> List<M> {
 
   claim every mailbox: M.Mailbox {
     identical(@messages_in(mailbox), without_key((old self).messages_in(mailbox), key))
+  }
+
+  // They're in the order sent, across the mailboxes too.
+  claim any entries: List<Entry<Int, M>> {
+    (old @store).lists_as_sent(key, entries) and identical(result, messages_of(entries))
   }
 
   withdrawn = @store.withdraw(key)

@@ -1,7 +1,10 @@
 // Laws about a whole run. They don't mention the tie rule, only the harm that must never happen.
 // This file has no "pub module" line, so the package's users can't import it.
-import ./joins { BadReaction, Joins, Message, Reaction, addressed_to }
-import ./reactions { ReactionTable, are_distinct, is_well_formed }
+import ./joins {
+  BadReaction, Joins, KeyedReaction, Message, Reaction, addressed_to, takes_oldest, with_key,
+  without_key,
+}
+import ./reactions { ReactionTable, are_distinct, is_well_formed, unmarked }
 import ./serials { too_many_messages }
 
 // Makes a Joins, sends it any messages and ends it. Returns what the firings consumed, followed by
@@ -120,6 +123,137 @@ proof fn one_from_each<M: Message>(messages: [M], named: [M.Mailbox], mailbox: M
   if named.size > 0 {
     one_from_each(messages[..named.size - 1], named[..named.size - 1], mailbox)
   }
+}
+
+pub type Step<M: Message> = send(M) | withdraw(M.MatchKey)
+
+// The same with keys: any marks, and any sends and withdrawals. Returns what came back from those,
+// followed by what was left.
+pub fn run_with_keys<Label: Copy + Owned, M: Message>(
+  declared: [KeyedReaction<Label, M.Mailbox>],
+  take steps: List<Step<M>>,
+) -> List<M> fails BadReaction {
+  claim never panics except [too_many_messages]
+  claim terminates
+  claim succeeds == every reaction in declared { is_well_formed(unmarked(reaction).mailboxes) }
+
+  // Every message comes back exactly once, and none ahead of an older one with its mailbox and key.
+  claim if succeeds {
+    every mailbox: M.Mailbox {
+      every key: M.MatchKey? {
+        identical(of_kind(result, mailbox, key), of_kind(sent_by(old steps), mailbox, key))
+      }
+    }
+  }
+
+  var joins = Joins<Label, M>.with_keys(declared), returned = List<M>()
+  for done, step in take steps {
+    invariant every mailbox: M.Mailbox {
+      every key: M.MatchKey? {
+        identical(
+          of_kind(returned, mailbox, key) + keyed(joins.messages_in(mailbox), key),
+          of_kind(sent_by((old steps)[..done]), mailbox, key),
+        )
+      }
+    }
+
+    returned.append(match take step {
+      :send(message) => send_keyed(edit joins, message)
+      :withdraw(key) => withdraw_key(edit joins, key)
+    })
+  }
+
+  returned.append(joins.into_waiting())
+  returned
+}
+
+fn send_keyed<Label: Copy + Owned, M: Message>(
+  edit joins: Joins<Label, M>,
+  take message: M,
+) -> List<M> {
+  claim every mailbox: M.Mailbox {
+    every key: M.MatchKey? {
+      identical(
+        of_kind(result, mailbox, key) + keyed(joins.messages_in(mailbox), key),
+        keyed((old joins).messages_in(mailbox), key) + of_kind([old message], mailbox, key),
+      )
+    }
+  }
+
+  spec start = joins
+  spec sent = message
+  firing = joins.send(message) else return []
+  spec at = start.winner(sent) else 0
+  spec named = start.declared()[at].mailboxes
+  prove every mailbox: M.Mailbox {
+    every key: M.MatchKey? {
+      identical(
+        of_kind(firing.messages, mailbox, key) + keyed(joins.messages_in(mailbox), key),
+        keyed(start.messages_with(sent, mailbox), key),
+      )
+    }
+  } by {
+    one_from_each(firing.messages, named, mailbox)
+    if named.find(mailbox) is some(i) and start.matched_in(at).has(mailbox) {
+      overtakes_no_peer(
+        start.messages_with(sent, mailbox),
+        firing.messages[i],
+        joins.messages_in(mailbox),
+        key,
+      )
+    }
+  }
+
+  firing.messages
+}
+
+proof fn overtakes_no_peer<M: Message>(before: [M], taken: M, after: [M], key: M.MatchKey?) {
+  require takes_oldest(before, taken.match_key(), taken, after)
+  claim identical(keyed([taken], key) + keyed(after, key), keyed(before, key))
+}
+
+fn withdraw_key<Label: Copy + Owned, M: Message>(
+  edit joins: Joins<Label, M>,
+  gone: M.MatchKey,
+) -> List<M> {
+  claim every mailbox: M.Mailbox {
+    every key: M.MatchKey? {
+      identical(
+        of_kind(result, mailbox, key) + keyed(joins.messages_in(mailbox), key),
+        keyed((old joins).messages_in(mailbox), key),
+      )
+    }
+  } by {
+    splits_by_key((old joins).messages_in(mailbox), gone, key)
+  }
+
+  joins.withdraw(gone)
+}
+
+proof fn splits_by_key<M: Message>(messages: [M], gone: M.MatchKey, key: M.MatchKey?) {
+  claim identical(
+    keyed(with_key(messages, gone), key),
+    if key == gone { keyed(messages, key) } else { [] },
+  )
+  claim identical(
+    keyed(without_key(messages, gone), key),
+    if key == gone { [] } else { keyed(messages, key) },
+  )
+
+  if messages.size > 0 { splits_by_key(messages[..messages.size - 1], gone, key) }
+}
+
+spec fn sent_by<M: Message>(steps: [Step<M>]) -> [M] {
+  steps.flat_map(step => if step is :send(message) { [message] } else { [] })
+}
+
+// The messages with this key, or those that have none.
+spec fn keyed<M: Message>(messages: [M], key: M.MatchKey?) -> [M] {
+  messages.filter(message => message.match_key() == key)
+}
+
+spec fn of_kind<M: Message>(messages: [M], mailbox: M.Mailbox, key: M.MatchKey?) -> [M] {
+  keyed(addressed_to(messages, mailbox), key)
 }
 
 // Looks into a mailbox in each of the ways that a user can.

@@ -144,14 +144,7 @@ pub fn Store.withdraw(edit self, key: M.MatchKey) -> List<Entry<Int, M>> {
     identical(@messages_in(mailbox), without_key((old self).messages_in(mailbox), key))
   }
 
-  claim every mailbox: M.Mailbox {
-    identical(from_mailbox(result, mailbox), entries_in(old @queues, mailbox, key))
-  }
-
-  claim every j in 0..result.size {
-    every i in 0..j { result[i].key <= result[j].key }
-  }
-
+  claim (old self).lists_as_sent(key, result)
   claim every mailbox: M.Mailbox {
     identical(
       addressed_to(messages_of(result), mailbox),
@@ -351,6 +344,16 @@ pub spec fn Store.oldest_with(self, sent: M, mailbox: M.Mailbox, key: M.MatchKey
   } else {
     @oldest(mailbox, key)
   }
+}
+
+// Whether these are all of a key's messages with their serials, in the order that they were added.
+pub spec fn Store.lists_as_sent(self, key: M.MatchKey, entries: [Entry<Int, M>]) -> Bool {
+  (every mailbox: M.Mailbox {
+    identical(from_mailbox(entries, mailbox), entries_in(@queues, mailbox, key))
+  })
+    and every j in 0..entries.size {
+      every i in 0..j { entries[i].key <= entries[j].key }
+    }
 }
 
 // Whether only the taken key has a different oldest message in any mailbox, and that's a newer one.
