@@ -220,29 +220,30 @@ fn line_up<Label: Owned, M: Message>(
     }
 
     matched = table.matched_at(at)
-    start = matched.position(filled) else continue
-    if is_complete(store, matched, start, key) { lines.join(at, key, turn, matched) }
+    if completes(store, matched, filled, key) { lines.join(at, key, turn, matched) }
   }
 }
 
-// It searches outward from the mailbox that was just filled, and stops at the nearest one that
-// lacks the key. So filling n mailboxes takes about n log n steps in any order, with no bookmark
-// per key.
-fn is_complete<M: Message>(
+// Returns whether the mailbox that was just filled is matched, and the others all have the key too.
+// It searches outward from there, and stops at the nearest that lacks the key. So filling n
+// mailboxes takes about n log n steps in any order, with no bookmark for each key.
+fn completes<M: Message>(
   store: Store<M>,
   matched: Set<M.Mailbox>,
-  start: Size,
+  filled: M.Mailbox,
   key: M.MatchKey,
 ) -> Bool {
-  proved require start < matched.size
-  claim if store.oldest(matched.key_at(start), key) is not none {
-    result == have_key(store, matched, key)
+  claim if store.oldest(filled, key) is not none {
+    result == (matched.has(filled) and have_key(store, matched, key))
   }
 
+  start = matched.position(filled) else return false
   for distance in 1..matched.size {
-    invariant every at in 0..matched.size {
-      if start - distance < at < start + distance and at != start {
-        store.oldest(matched.key_at(at), key) is not none
+    invariant every mailbox in matched {
+      if mailbox != filled
+          and matched.position(mailbox) is some(at)
+          and start - distance < at < start + distance {
+        store.oldest(mailbox, key) is not none
       }
     }
 
@@ -286,7 +287,8 @@ fn first_ready<Label: Owned, M: Message>(
 
     if not table.matched_at(at).is_empty() and lines.first(at) is none { continue }
     mailboxes = table.reaction_at(at).mailboxes
-    bookmarks[at] = search_for_empty(store, mailboxes, bookmarks[at], filled) else return at
+    edit bookmark = bookmarks.get(at) else panic("each reaction has a bookmark")
+    bookmark = search_for_empty(store, mailboxes, bookmark, filled) else return at
   }
 
   none
@@ -310,7 +312,8 @@ fn search_for_empty<M: Message>(
   var at = bookmark
   for front, mailbox in mailboxes {
     if is_empty(store, mailbox, filled) { return at }
-    if at != front and is_empty(store, mailboxes[at], filled) { return at }
+    resumed = mailboxes.get(at) else panic("a bookmark is at one of its mailboxes")
+    if at != front and is_empty(store, resumed, filled) { return at }
     at = if at + 1 < mailboxes.size { at + 1 } else { 0 }
   }
 
@@ -575,7 +578,14 @@ spec fn can_fire<Label: Owned, M: Message>(
 
   matched = table.matched_in(at)
   have_messages(store, table.declared()[at].mailboxes)
-    and (matched.size == 0 or any key: M.MatchKey { have_key(store, matched, key) })
+    and (has_none(matched) or any key: M.MatchKey { have_key(store, matched, key) })
+}
+
+// A `proved require` that read a Set's size would stop a user's `must not panic` from being proved.
+spec fn has_none<Mailbox: Key>(matched: Set<Mailbox>) -> Bool {
+  claim result == (matched.size == 0)
+
+  every mailbox in matched { not matched.has(mailbox) }
 }
 
 spec fn have_key<M: Message>(store: Store<M>, mailboxes: Set<M.Mailbox>, key: M.MatchKey) -> Bool {

@@ -38,15 +38,7 @@ pub fn Lines.new() -> Lines<K, Mailbox> {
 
 // Returns the key whose turn it is, or none if no key is complete for the reaction.
 pub fn Lines.first(self, at: Int) -> read K? {
-  claim if result is none {
-    every key: K { @turn(at, key) is none }
-  }
-
-  claim if result is some(first) {
-    @turn(at, first) is some(lowest) and every key: K {
-      if key != first and @turn(at, key) is some(turn) { lowest < turn }
-    }
-  }
+  claim @is_first(at, result)
 
   (try @lines.get(at)).first()
 }
@@ -129,8 +121,8 @@ pub fn Lines.update(edit self, mailbox: Mailbox, key: K, oldest: Int?) {
 }
 
 type Line<K: Key + Copy + Owned> { turns: ShrinkingMap<K, Int>, order: SortedMap<Int, K> }
-  claim @order.is_valid()
-  claim every key, turn in @turns.entries { @order.get(turn) == key }
+  claim @order.is_valid() and @order.size == @turns.entries.size
+  claim every key, turn in @turns.entries { @order.value_of(turn) == key }
   claim every entry in @order.entries() { @turns.entries.get(entry.value) == entry.key }
 
 fn Line.new() -> Line<K> {
@@ -196,6 +188,17 @@ pub spec fn Lines.turn(self, at: Int, key: K) -> Int? { turn_in(@lines, at, key)
 
 pub spec fn Lines.watches(self, at: Int, mailbox: Mailbox, key: K) -> Bool {
   is_watcher(@watchers, at, mailbox, key)
+}
+
+// Whether a key has the lowest turn in a reaction's line, or if it's none, that the line is empty.
+pub spec fn Lines.is_first(self, at: Int, first: K?) -> Bool {
+  if first is some(key) {
+    @turn(at, key) is some(lowest) and every other: K {
+      if other != key and @turn(at, other) is some(turn) { lowest < turn }
+    }
+  } else {
+    every key: K { @turn(at, key) is none }
+  }
 }
 
 // Whether just this key has moved, in just the lines that were watching the mailbox.

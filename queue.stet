@@ -109,9 +109,10 @@ pub fn Queue.withdraw(edit self, key: M.MatchKey) -> List<Entry<Int, M>> {
     if (old self).is_below(limit) { @is_below(limit) }
   }
 
+  proof @index_agrees(key)
   var withdrawn = List<Entry<Int, M>>()
-  while @count_with_key(key) > 0 {
-    decreases @items().size
+  for done in 0..@count_with_key(key) {
+    invariant withdrawn.size == done
     invariant identical(withdrawn + @entries_with(key), (old self).entries_with(key))
     invariant identical(without_key(@items(), key), without_key((old self).items(), key))
     invariant every other: M.MatchKey {
@@ -122,6 +123,7 @@ pub fn Queue.withdraw(edit self, key: M.MatchKey) -> List<Entry<Int, M>> {
       if (old self).is_below(limit) { @is_below(limit) }
     }
 
+    proof @index_agrees(key)
     spec before = @items()
     entry = @take_with_key(key) else panic("the key has a message")
     proof keeps_other_keys(before, key, entry.value, @items())
@@ -163,7 +165,7 @@ pub fn Queue.count_with_key(self, key: M.MatchKey) -> Size {
 }
 
 pub fn Queue.oldest_serial(self, key: M.MatchKey) -> Int? {
-  claim result == @serials_for(key).first()
+  claim result == if @serials_for(key).size > 0 { @serials_for(key)[0] } else { none }
 
   try (try @serials.entries.get(key)).first()
 }
@@ -216,7 +218,13 @@ pub spec fn Queue.entries_with(self, key: M.MatchKey) -> [Entry<Int, M>] {
   having_key(@entries(), key)
 }
 
-pub spec fn Queue.serials_for(self, key: M.MatchKey) -> [Int] { serials_of(@entries_with(key)) }
+// It reads the index, so that a `proved require` can use it without calling `match_key`. One that
+// did would stop a user's `must not panic` from being proved (test/no_keys.sh).
+pub spec fn Queue.serials_for(self, key: M.MatchKey) -> [Int] {
+  claim result == serials_of(@entries_with(key))
+
+  indexed(@serials, key)
+}
 
 pub spec fn Queue.is_below(self, limit: Int) -> Bool {
   every entry in @entries() { entry.key < limit }

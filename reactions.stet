@@ -138,7 +138,7 @@ pub fn ReactionTable.reaction_at(self, at: Int) -> read Reaction<Label, Mailbox>
   proved require 0 <= at < @declared().size
   claim identical(result, @declared()[at])
 
-  @reactions[at]
+  @reactions.get(at) else panic("a position comes from `naming`")
 }
 
 // Returns the mailboxes that a reaction marks as matched, in the order that it names them.
@@ -146,7 +146,7 @@ pub fn ReactionTable.matched_at(self, at: Int) -> read Set<Mailbox> {
   proved require 0 <= at < @declared().size
   claim identical(result, @matched_in(at))
 
-  @matched[at]
+  @matched.get(at) else panic("a position comes from `naming`")
 }
 
 fn add_position<Mailbox: Key + Copy + Owned>(

@@ -3,10 +3,11 @@
 import sorted { SortedMap }
 
 // It would take 2^63 sends, or 2^48 messages waiting at once. A sum or a SortedMap would panic then
-// anyway, but a claim can name this function, and so rule out every other panic.
-pub fn too_many_messages() -> never { panic("there are too many messages to number") }
+// anyway, but a claim can name this function, and so rule out every other panic. It's inline so
+// that a program with no keys can prove that it's never reached.
+pub inline fn too_many_messages() -> never { panic("there are too many messages to number") }
 
-pub fn file_under<V: Owned>(edit filed: SortedMap<Int, V>, serial: Int, take value: V) {
+pub inline fn file_under<V: Owned>(edit filed: SortedMap<Int, V>, serial: Int, take value: V) {
   if filed.size >= Size.max_items() { too_many_messages() }
   put_with_room(edit filed, serial, value)
 }

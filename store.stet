@@ -82,13 +82,14 @@ pub fn Store.add(edit self, take message: M) -> Bool {
     }
   }
 
+  proof stay_apart(old @queues, @queues, sent.match_key(), old @next_serial)
   is_first
 }
 
 // Takes a mailbox's oldest message with the wanted key, or if that's none, its oldest of all.
 pub fn Store.take_oldest(edit self, mailbox: M.Mailbox, wanted: M.MatchKey?) -> M {
   proved require if wanted is some(key) {
-    with_key(@messages_in(mailbox), key).size > 0
+    @oldest(mailbox, key) is not none
   } else {
     @messages_in(mailbox).size > 0
   }
@@ -124,8 +125,10 @@ fn remove_holder<K: Key + Copy + Owned, Mailbox: Key + Copy + Owned>(
   mailbox: Mailbox,
 ) {
   proved require is_holder(holders, key, mailbox)
-  proved require every _, mailboxes in holders.entries { mailboxes.size > 0 }
-  claim every _, mailboxes in holders.entries { mailboxes.size > 0 }
+  claim if every _, mailboxes in (old holders).entries { mailboxes.size > 0 } {
+    every _, mailboxes in holders.entries { mailboxes.size > 0 }
+  }
+
   claim every each: K {
     every other: Mailbox {
       is_holder(holders, each, other)
@@ -334,7 +337,8 @@ pub spec fn Store.oldest(self, mailbox: M.Mailbox, key: M.MatchKey) -> Int? {
     queue.serials_rise(key)
   }
 
-  serials_in(@queues, mailbox, key).first()
+  serials = serials_in(@queues, mailbox, key)
+  if serials.size > 0 { serials[0] } else { none }
 }
 
 // The same, once another message has been added.

@@ -26,7 +26,7 @@ spec fn is_in_step<M: Message>(
         and lines.watches(at, mailbox, key)
     }) and any mailbox in matched { store.oldest(mailbox, key) == turn }
   } else {
-    matched.size == 0 or not have_key(store, matched, key)
+    has_none(matched) or not have_key(store, matched, key)
   }
 }
 
@@ -250,7 +250,7 @@ proof fn Joins.first_in_line(
 ) {
   require @is_joined_by(sent, added), 0 <= at < @declared().size, can_fire(@reactions, added, at)
   require are_in_step(@reactions, added, lines)
-  require wanted == if @matched_in(at).size == 0 { none } else { lines.first(at) }
+  require if @matched_in(at).size == 0 { wanted is none } else { lines.is_first(at, wanted) }
   claim (wanted is none) == (@matched_in(at).size == 0)
   claim if wanted is some(key) {
     have_key(added, @matched_in(at), key) and @goes_first(sent, at, key)

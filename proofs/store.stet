@@ -18,6 +18,25 @@ proof fn Store.serials_are_below(self) {
   }
 }
 
+// A serial that's higher than all the others can go to any one key.
+proof fn stay_apart<M: Message>(
+  before: ShrinkingMap<M.Mailbox, Queue<M>>,
+  after: ShrinkingMap<M.Mailbox, Queue<M>>,
+  owner: M.MatchKey?,
+  newest: Int,
+) {
+  require are_apart(before)
+  require every mailbox: M.Mailbox {
+    every key: M.MatchKey {
+      every serial in serials_in(after, mailbox, key) {
+        if serial == newest { owner == key } else { serials_in(before, mailbox, key).has(serial) }
+      }
+    }
+  }
+
+  claim are_apart(after)
+}
+
 proof fn Store.describes_key(self, mailbox: M.Mailbox, key: M.MatchKey) {
   spec entries = entries_in(@queues, mailbox, key)
 

@@ -1,0 +1,44 @@
+#!/bin/sh
+# Checks that a program from before there were keys still compiles, proves and runs in a project of
+# its own. It lists every field and case that it could then, and asks for a proof that nothing panics.
+set -eu
+
+package=$PWD
+project=$(mktemp -d)
+trap 'rm -rf "$project"' EXIT
+cd "$project"
+
+stet new . tool empty
+stet add "$package" local/joins
+cat > src/main.stet <<'END'
+must not panic
+
+import local/joins { BadReaction, Joins, Message, Reaction }
+
+data Letter { to: Int, serial: Int }
+
+fn Letter.key(self) -> Int { @serial }
+
+Letter is Message {
+  fn mailbox(self) -> Int { @to }
+}
+
+fn index_of(problem: BadReaction) -> Int {
+  match problem {
+    :names_no_mailbox(at) | :repeats_a_mailbox(at) => at
+  }
+}
+
+fn pair_up(take reaction: Reaction<Int, Int>) -> Int {
+  Reaction { label, mailboxes } = take reaction
+  var joins = Joins<Int, Letter>.new([Reaction { label, mailboxes }]) catch e { return index_of(e) }
+  for to in [0, 0, 1] { _ = joins.send(Letter { to, serial: 7 }) }
+  if joins.waiting(0).size != joins.waiting_count(0) { return 1 }
+  joins.into_waiting().first()?.key() else 2
+}
+
+fn main() -> u8 { if pair_up(Reaction { label: 0, mailboxes: [0, 1] }) == 7 { 0 } else { 1 } }
+END
+
+stet prove --thorough
+stet run
