@@ -2,7 +2,8 @@
 
 A Stet package for work that can start only when several things have all arrived. You declare typed
 mailboxes, and reactions that each wait on some of them. Sending a message either queues it, or fires
-a reaction and returns its label with the oldest message from each of its mailboxes.
+a reaction and returns its label with the oldest message from each of its mailboxes. Messages can
+also be matched by a key, so that a parcel only meets its own order's payment.
 
 Add it with `stet add PATH/TO/THIS/FOLDER local/joins`.
 
@@ -37,55 +38,134 @@ fn main() {
 
 demo/main.stet is a build tool with two reactions that compete for workers.
 
+## Matching by key
+Give your messages a `match_key`, of any type that can be a Map's key, and mark each of a reaction's
+mailboxes as `:matched` or `:unmatched`. Here orders share couriers:
+
+```stet
+import local/joins { Joins, KeyedReaction, Message }
+
+type Event = payment(Int) | parcel(Int) | courier(Text)  // Each Int is an order's number.
+type Inbox = payments | parcels | couriers
+type Action = ship
+
+Event is Message {
+  fn mailbox(self) -> Inbox {
+    match self {
+      :payment(_) => :payments
+      :parcel(_) => :parcels
+      :courier(_) => :couriers
+    }
+  }
+
+  fn match_key(self) -> Int? {
+    match self {
+      :payment(order) | :parcel(order) => order
+      :courier(_) => none
+    }
+  }
+}
+
+fn send(edit orders: Joins<Action, Event>, take event: Event) -> Text {
+  firing = orders.send(event) else return "queued"
+  "{firing.label} {firing.messages}"
+}
+
+fn main() {
+  var orders = Joins<Action, Event>.with_keys([
+    KeyedReaction {
+      label: :ship,
+      mailboxes: [:matched(:payments), :matched(:parcels), :unmatched(:couriers)],
+    },
+  ])
+
+  for order in [1, 2, 3] { _ = send(edit orders, :payment(order)) }
+  for order in [3, 2, 1] { _ = send(edit orders, :parcel(order)) }
+
+  // Order 2 is canceled. Of the others, order 3 was complete first.
+  Console.print("{orders.withdraw(2)}")  // [payment(2), parcel(2)]
+  Console.print(send(edit orders, :courier("Al")))  // ship [payment(3), parcel(3), courier("Al")]
+  Console.print(send(edit orders, :courier("Bo")))  // ship [payment(1), parcel(1), courier("Bo")]
+  Console.print(send(edit orders, :courier("Cy")))  // queued
+}
+```
+
+- **A key is complete** for a reaction when each matched mailbox has a message with that key. The
+  reaction can fire when some key is complete, and each unmatched mailbox has a message.
+- **It takes that key's oldest message** from each matched mailbox. From each unmatched one it takes
+  the oldest, with any key or none. Another reaction may mark the same mailbox differently.
+- **A message with no key** is never taken from a matched mailbox, and holds nothing up there.
+- **If several keys are complete,** look at the newest of the matched messages that would be taken
+  for each. The key for which that one was sent earliest wins.
+
+## Calls
 | Call | What it does |
 |-|-|
 | `Joins<Label, M>.new(reactions)` | Starts with every mailbox empty. It fails with a `BadReaction` if a reaction names no mailbox, or names one twice. |
+| `Joins<Label, M>.with_keys(reactions)` | The same, for a list of `KeyedReaction`. With `new`, every mailbox is unmatched. |
 | `send(message)` | Returns none if the message was queued, or else a `Firing` with a `label` and `messages`, which are in the order that the reaction names their mailboxes. |
+| `withdraw(key)` | Returns all of a key's waiting messages, from every mailbox, in the order that they were sent. Nothing fires, and the key can be used again. |
 | `waiting_count(mailbox)` | Says how many messages are waiting there. |
 | `waiting(mailbox)` | Returns copies of them, oldest first. |
+| `waiting_count_with_key(mailbox, key)`, `waiting_with_key(mailbox, key)` | The same, for one key's messages. |
 | `into_waiting()` | Ends the `Joins`, and returns every message that's still waiting. |
 
 ## Good to know
-- **Messages are matched by age, and not by what they hold.** To keep one order's payment from
-  meeting another's parcel, give each order a `Joins` of its own.
 - **Of the reactions that could fire, the first in the list wins.** It can starve the others. A
-  reaction never fires if an earlier one waits on just some or all of its mailboxes, so put
-  `[:jobs, :workers, :licenses]` before `[:jobs, :workers]`.
-- **Messages are moved, and never copied,** except by `waiting`, so they can be of a `unique` type,
-  though not of one that `must finish`.
+  reaction never fires if an earlier one matches nothing, and waits on just some or all of its
+  mailboxes. So put `[:jobs, :workers, :licenses]` before `[:jobs, :workers]`.
+- **Messages are moved, and never copied,** except by `waiting` and `waiting_with_key`, so they can
+  be of a `unique` type, though not of one that `must finish`.
 - **A `Joins` can't be copied,** or used after `into_waiting`, since a message could then be used
   twice. To end one that's in a field, put another in its place, as in
   `replace(edit @joins, fresh).into_waiting()`.
 - **Tasks can share one** through a port, as tests/sharing.tests does.
-- **A send's cost doesn't depend on how many messages are waiting,** apart from a queue's occasional
-  growth. Filling a reaction takes time in proportion to its mailboxes, in any order. At worst, as
-  when other reactions keep emptying them, a send goes through all the mailboxes of each reaction
-  that names its own. A send took about 20 ns with one reaction, and 90 ns among 200,000 unrelated
-  ones (test/scale.stet).
+- **Without keys, a send's cost doesn't depend on how many messages are waiting,** apart from a
+  queue's occasional growth. Filling a reaction takes time in proportion to its mailboxes, in any
+  order. At worst, as when other reactions keep emptying them, a send goes through all the mailboxes
+  of each reaction that names its own. A send took about 23 ns with one reaction, and 90 ns among
+  200,000 unrelated ones (test/scale.stet).
+- **With keys, no call on one key searches through the others.** Its cost grows with the logarithm of
+  what's waiting, apart from a table's occasional growth or shrinking. A call took under a microsecond
+  among a million other keys (test/keyed_scale.stet). When a firing takes a message that other
+  reactions were counting on, the key also moves back in line for each of those.
+- **Memory follows what's waiting.** Nothing is kept for a key that has gone, and the tables shrink
+  after a rush. But a key keeps room for the most messages that it has had in a mailbox, at about 8
+  bytes each, until it has none there. A mailbox keeps the room that messages with no key once needed.
 
 ## What's proved
 Unless a line says otherwise, the proofs are checked for stand-in types of which only the traits are
-known. They assume that your `mailbox` method returns, and that Stet's own collections are right.
-- No message is lost, used twice or overtaken. After any series of sends, what was consumed from a
-  mailbox, followed by what's still waiting there, is exactly what was put in it. So the firings and
-  `into_waiting` together give back each message once, even if it can't be copied (proved.stet).
-- No send is refused, and no call in the table panics or hangs, unless memory runs out
-  (proved.stet).
+known. They assume that your `mailbox` and `match_key` methods return, and that Stet's own
+collections are right.
+- No message is lost or used twice. After any series of sends and withdrawals, those calls and
+  `into_waiting` together give back each message once, even if it can't be copied. None overtakes an
+  older one with the same mailbox and key. If the `Joins` came from `new` and nothing is withdrawn,
+  none overtakes any older one in its mailbox (proved.stet).
+- No send is refused, and no call in the table panics or hangs, unless memory runs out. Messages with
+  keys are numbered, so with those a send may also panic after 2^63 sends, or with 2^48 waiting in
+  one mailbox (proved.stet).
 - A send fires exactly when some reaction can, and fires the first such reaction. It takes the oldest
-  message from each of that reaction's mailboxes, and nothing from any other.
-- When a call returns, no reaction that could fire is left waiting.
+  message from each of that reaction's unmatched mailboxes, and nothing from one that it doesn't name.
+- The messages that it takes from matched mailboxes all have the same key, and each is that key's
+  oldest there. Of the complete keys, it's the one whose newest such message was sent earliest.
+- When a call returns, no reaction could fire, for any key.
+- `withdraw` returns just the key's messages, in the order that they were sent, and leaves the others
+  in their order.
 - Every message waits in, and is taken from, the mailbox that its `mailbox` method gives. It's up to
   you that this method gives each case its own mailbox.
 - The index that a send goes through lists just the reactions that name its mailbox, and no other
   reaction is tested for being ready.
 - A send never asks the table of reactions for one that doesn't name its mailbox, even to skip it.
-  That's proved with numbers as the mailboxes and labels (proved.stet). That the table itself does no
-  extra work is only tested, among 200,000 reactions (test/scale.stet).
-- `new` refuses a list exactly when one of its reactions names no mailbox, or names one twice.
-  It reports the first such reaction, and which of the two is wrong with it.
-- `waiting` and `waiting_count` report just what's waiting.
+  That's proved with numbers as the mailboxes, keys and labels (proved.stet). That the table itself
+  does no extra work is only tested, among 200,000 reactions (test/scale.stet), and so is the cost of
+  moving a key in other reactions' lines (test/keyed_scale.stet).
+- `new` and `with_keys` refuse a list exactly when one of its reactions names no mailbox, or names one
+  twice. They report the first such reaction, and which of the two is wrong with it. `with_keys`
+  matches just the mailboxes that are marked `:matched`.
+- `waiting`, `waiting_count` and their forms for one key report just what's waiting.
 - `into_waiting` returns just what's waiting, once each, grouped by mailbox and oldest first.
 
-Sharing among tasks, the wording of a `BadReaction` and the time that calls take are only tested.
-The tests also compare the package with a slow model (tests/model.tests), run the example above in a
-project of its own (test/readme.sh), and check that copying a `Joins` is refused (test/misuse.sh).
+Sharing among tasks, the wording of a `BadReaction`, and the time and memory that calls take are only
+tested. The tests also compare the package with a slow model (tests/model.tests), run the examples
+above in a project of their own (test/readme.sh), build a program from before there were keys
+(test/no_keys.sh), and check that copying a `Joins` is refused (test/misuse.sh).

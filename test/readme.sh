@@ -1,6 +1,6 @@
 #!/bin/sh
-# Adds the package to a new project, as README.md says to, and runs the README's example there. The
-# example has to print what the comment on its Console.print line shows.
+# Adds the package to a new project, as README.md says to, and runs the README's examples there. Each
+# has to print what the comments on its Console.print lines show.
 set -eu
 
 package=$PWD
@@ -10,16 +10,22 @@ cd "$project"
 
 stet new . tool empty
 stet add "$package" local/joins
-sed -n '/^```stet$/,/^```$/p' "$package/README.md" | sed '/^```/d' > src/main.stet
 
-expected=$(sed -n 's|^ *Console\.print(.*)  // ||p' src/main.stet)
-if [ -z "$expected" ]; then
-  echo "README.md has no example that shows its output" >&2
-  exit 1
-fi
+for number in 1 2; do
+  awk -v wanted="$number" '
+    /^```/ { inside = $0 == "```stet" && ++seen == wanted; next }
+    inside
+  ' "$package/README.md" > src/main.stet
 
-printed=$(stet run)
-if [ "$printed" != "$expected" ]; then
-  echo "README.md's example printed '$printed', and not '$expected'" >&2
-  exit 1
-fi
+  expected=$(sed -n 's|^ *Console\.print(.*)  // ||p' src/main.stet)
+  if [ -z "$expected" ]; then
+    echo "README.md has no example $number that shows its output" >&2
+    exit 1
+  fi
+
+  printed=$(stet run)
+  if [ "$printed" != "$expected" ]; then
+    echo "README.md's example $number printed '$printed', and not '$expected'" >&2
+    exit 1
+  fi
+done
