@@ -53,7 +53,19 @@ pub fn Store.add(edit self, take message: M) -> Bool {
     identical(@messages_in(mailbox), (old self).messages_with(sent, mailbox))
   }
 
-  // Its serial is higher than any other.
+  // Its serial is higher than any other, so the serials give the order in which they were added.
+  claim every mailbox: M.Mailbox {
+    every key: M.MatchKey {
+      serials_in(@queues, mailbox, key)
+        == serials_in(old @queues, mailbox, key)
+          + if sent.mailbox() == mailbox and sent.match_key() == key {
+            [old @next_serial]
+          } else {
+            []
+          }
+    }
+  }
+
   claim every mailbox: M.Mailbox {
     every key: M.MatchKey {
       @oldest(mailbox, key) == (old self).oldest_with(sent, mailbox, key)
