@@ -198,7 +198,6 @@ pub fn Queue.into_list(take self) -> List<M> {
 
   var messages = (take @plain).into_list(), rest = take @numbered
   while rest.pop_first() is some(entry) {
-    invariant rest.is_valid()
     invariant identical(messages + messages_of(rest.entries()), (old self).items())
 
     messages.push(entry.value)

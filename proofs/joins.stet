@@ -168,7 +168,6 @@ proof fn Joins.arrival(self, sent: M, added: Store<M>) {
       }
     }
   } by {
-    prove is_in_step(@matched_in(at), @store, @lines, at, key)
     if not (@is_first(sent) and sent.match_key() == key and @matched_in(at).has(sent.mailbox())) {
       same_step(@matched_in(at), @store, @lines, added, @lines, at, key)
     }
@@ -215,11 +214,6 @@ proof fn Joins.same_keys(self, sent: M, added: Store<M>, at: Int) {
   require @is_joined_by(sent, added), 0 <= at < @declared().size
   claim every key: M.MatchKey {
     @is_complete_with(sent, at, key) == have_key(added, @matched_in(at), key)
-  } by {
-    prove every mailbox: M.Mailbox {
-      (added.oldest(mailbox, key) is none)
-        == (with_key(@messages_with(sent, mailbox), key).size == 0)
-    }
   }
 }
 
@@ -318,7 +312,6 @@ spec fn is_within<M: Message>(fewer: [M], more: [M]) -> Bool {
 proof fn Joins.stays_quiet(self, after: Store<M>) {
   require every mailbox: M.Mailbox { is_within(after.messages_in(mailbox), @messages_in(mailbox)) }
   claim every at in 0..@declared().size { not can_fire(@reactions, after, at) } by {
-    prove not can_fire(@reactions, @store, at)
     prove every key: M.MatchKey {
       if have_key(after, @matched_in(at), key) { have_key(@store, @matched_in(at), key) }
     }

@@ -4,7 +4,6 @@ part of queue
 pub proof fn Queue.index_agrees(self, key: M.MatchKey) {
   claim identical(messages_of(@entries_with(key)), with_key(@items(), key))
 
-  filter_none(@plain.items(), message => message.match_key() == key)
   filter_commutes(@entries(), key)
 }
 
@@ -50,9 +49,6 @@ proof fn keeps_other_keys<M: Message>(before: [M], key: M.MatchKey, taken: M, af
 proof fn puts_last<M: Message>(entries: [Entry<Int, M>], last: Entry<Int, M>) {
   require every entry in entries { entry.key < last.key }
   claim identical(sorted.with_entry(entries, last), entries + [last])
-
-  prove sorted.count_below(entries, last.key) == entries.size
-  prove sorted.count_up_to(entries, last.key) == entries.size
 }
 
 proof fn removes_at<M: Message>(entries: [Entry<Int, M>], at: Int) {

@@ -13,8 +13,6 @@ proof fn Store.serials_are_below(self) {
     every key: M.MatchKey {
       every serial in serials_in(@queues, mailbox, key) { serial < @next_serial }
     }
-  } by {
-    if @queues.entries.get(mailbox) is some(queue) { queue.serials_rise(key) }
   }
 }
 
@@ -86,7 +84,6 @@ proof fn sorting_keeps_order<M: Message>(
 
   claim identical(from_mailbox(after, mailbox), kept)
 
-  permutation_filter(after, before, entry => entry.value.mailbox() == mailbox)
   permutation_sorted(from_mailbox(after, mailbox), kept, (a, b) => a.key < b.key)
 }
 
