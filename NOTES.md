@@ -1,11 +1,12 @@
 # Notes
 
 ## Open questions about the spec
-- **Does moving a key in another reaction's line count as examining that reaction?** In the ticket's
-  case 3, a cancellation takes a payment that `ship` was counting on, though `ship` doesn't name
-  cancellations. Either that send corrects the key's turn for `ship`, or a later courier has to
-  search past every key that went stale, which the ticket rules out. So the send corrects it, in just
-  the lines that the key is standing in. It doesn't read those reactions or try to fire them.
+- **What if an amendment changes a message's key or mailbox?** The ticket doesn't say, and the change
+  is the user's own code, so it can. Left in its place, that message would break rules 2 and 4, and
+  could ship with another order's payment. The change can't be tried first or undone, since the
+  message may not be copyable. So just that message is withdrawn, and `amend` fails with it, for the
+  caller to send again. If a program picks the key or the mailbox by the address or the amount, that
+  costs the message its place, so there rules 2 and 4 outrank rule 10.
 
 ## Rules that must always hold
 1. No message is lost or used twice. Each one that was sent is still waiting, or came back exactly
@@ -19,13 +20,18 @@
 5. When several reactions could fire, the one that was declared first does. When several keys are
    complete for it, the one whose newest matched message was sent earliest wins, counting only the
    messages that would be taken. So runs repeat exactly.
-6. A send examines only the reactions that name its mailbox.
+6. A send examines only the reactions that name its mailbox. Correcting a key's place in another
+   reaction's line doesn't count as examining that reaction.
 7. A withdrawal returns all of a key's waiting messages in the order that they were sent. The others
    keep their order, and nothing fires.
-8. No send, withdrawal or look at one key searches through other keys' messages, and memory follows
-   what's waiting, and not how many keys have come and gone.
+8. No send, withdrawal, amendment or look at one key searches through other keys' messages, and
+   memory follows what's waiting, and not how many keys have come and gone.
 9. A program that uses no keys compiles unchanged. So `Reaction` gains no field and `BadReaction` no
    case, since a pattern that lists them all would stop compiling.
+10. A new address or amount never costs an order its place. An amended message counts as sent when it
+    first was, in lists, firings, the turns of complete keys and withdrawals.
+11. An amendment's change is made once to each of the key's messages that are waiting in the mailbox,
+    and to no other message.
 
 ## Other rules that a user would notice
 - Every value of the mailbox type is a mailbox, so a send is never refused. A message whose mailbox
@@ -35,3 +41,4 @@
 - A reaction can't name a mailbox twice, even once as matched and once as unmatched.
 - If several reactions are bad, the first is reported, by its index from 0.
 - `into_waiting` groups the messages by mailbox, with each mailbox's oldest first.
+- An amendment goes through the key's messages oldest first, and fires nothing. Its change can't fail.
