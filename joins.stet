@@ -419,6 +419,13 @@ pub fn Joins.withdraw(edit self, key: M.MatchKey) -> List<M> {
   messages
 }
 
+// Makes a change once to each of a key's messages that are waiting in a mailbox, oldest first, and
+// returns how many there were. Each keeps its place, and nothing fires.
+pub fn Joins.amend(edit self, mailbox: M.Mailbox, key: M.MatchKey, change: fn(edit M)) -> Size {
+  @store.amend(mailbox, key, change)
+  @store.count_with_key(mailbox, key)
+}
+
 pub fn Joins.waiting_count(self, mailbox: M.Mailbox) -> Size {
   claim result == @messages_in(mailbox).size
 

@@ -134,6 +134,18 @@ pub fn Queue.withdraw(edit self, key: M.MatchKey) -> List<Entry<Int, M>> {
   withdrawn
 }
 
+// Changes each of the key's messages where it is, oldest first.
+pub fn Queue.amend(edit self, mailbox: M.Mailbox, key: M.MatchKey, change: fn(edit M)) {
+  serials = @serials.entries.get(key) else return
+  for serial in serials {
+    edit message = @numbered.get(serial) else panic("the index has only waiting messages")
+    change(edit message)
+    if message.mailbox() != mailbox or message.match_key() != key {
+      panic("an amendment changed a message's mailbox or key")
+    }
+  }
+}
+
 // Removes a key's oldest serial from the index.
 fn take_serial<K: Key + Copy + Owned>(edit index: ShrinkingMap<K, Deque<Int>>, key: K) -> Int {
   proved require indexed(index, key).size > 0

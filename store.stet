@@ -264,6 +264,12 @@ fn withdraw_from<M: Message>(
   withdrawn
 }
 
+// Changes each of a key's messages in a mailbox.
+pub fn Store.amend(edit self, mailbox: M.Mailbox, key: M.MatchKey, change: fn(edit M)) {
+  edit queue = @queues.entries.get(mailbox) else return
+  queue.amend(mailbox, key, change)
+}
+
 pub fn Store.count(self, mailbox: M.Mailbox) -> Size {
   claim result == @messages_in(mailbox).size
 
