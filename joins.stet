@@ -35,6 +35,16 @@ pub type BadReaction = reactions.BadReaction
 // Has one message for each mailbox of the reaction that fired, in the order that it names them.
 pub data Firing<Label: Owned, M: Owned> { label: Label, messages: List<M> }
 
+// The messages that an amendment gave another mailbox or key, as amended and oldest first. They're
+// no longer waiting, so the caller has the only copy.
+pub data Misfiled<M: Owned> { messages: List<M> }
+
+Misfiled<M> is Shown {
+  fn text(self) -> Text {
+    "an amendment changed a message's mailbox or key, so {@messages.size} had to be withdrawn"
+  }
+}
+
 // It's unique because a copy would hold each waiting message too, so that one could be used twice.
 pub unique type Joins<Label: Copy + Owned, M: Message> {
   reactions: ReactionTable<Label, M.Mailbox>,
@@ -421,9 +431,18 @@ pub fn Joins.withdraw(edit self, key: M.MatchKey) -> List<M> {
 
 // Makes a change once to each of a key's messages that are waiting in a mailbox, oldest first, and
 // returns how many there were. Each keeps its place, and nothing fires.
-pub fn Joins.amend(edit self, mailbox: M.Mailbox, key: M.MatchKey, change: fn(edit M)) -> Size {
-  @store.amend(mailbox, key, change)
-  @store.count_with_key(mailbox, key)
+//
+// The change should leave a message's mailbox and key alone. If it doesn't, that message is
+// withdrawn, and the call fails with it once the others have been amended.
+pub fn Joins.amend(edit self, mailbox: M.Mailbox, key: M.MatchKey, change: fn(edit M)) -> Size
+    fails Misfiled<M> {
+  oldest = @store.oldest_serial(mailbox, key)
+  messages = @store.amend(mailbox, key, change)
+  if messages.is_empty() { return @store.count_with_key(mailbox, key) }
+
+  next = @store.oldest_serial(mailbox, key)
+  if next != oldest { @lines.update(mailbox, key, next) }
+  fail Misfiled { messages }
 }
 
 pub fn Joins.waiting_count(self, mailbox: M.Mailbox) -> Size {

@@ -134,16 +134,23 @@ pub fn Queue.withdraw(edit self, key: M.MatchKey) -> List<Entry<Int, M>> {
   withdrawn
 }
 
-// Changes each of the key's messages where it is, oldest first.
-pub fn Queue.amend(edit self, mailbox: M.Mailbox, key: M.MatchKey, change: fn(edit M)) {
-  serials = @serials.entries.get(key) else return
+// Changes each of the key's messages where it is, oldest first. Any that then has another mailbox
+// or key is removed, and returned.
+pub fn Queue.amend(edit self, mailbox: M.Mailbox, key: M.MatchKey, change: fn(edit M)) -> List<M> {
+  serials = @serials.entries.get(key) else return []
+  var kept = Deque<Int>(), misfiled = List<M>()
   for serial in serials {
     edit message = @numbered.get(serial) else panic("the index has only waiting messages")
     change(edit message)
-    if message.mailbox() != mailbox or message.match_key() != key {
-      panic("an amendment changed a message's mailbox or key")
+    if message.mailbox() == mailbox and message.match_key() == key {
+      kept.push_back(serial)
+    } else {
+      misfiled.push(@numbered.remove(serial) else panic("the message was just changed"))
     }
   }
+
+  if kept.is_empty() { _ = @serials.remove(key) } else { @serials.entries[key] = kept }
+  misfiled
 }
 
 // Removes a key's oldest serial from the index.

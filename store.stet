@@ -264,10 +264,17 @@ fn withdraw_from<M: Message>(
   withdrawn
 }
 
-// Changes each of a key's messages in a mailbox.
-pub fn Store.amend(edit self, mailbox: M.Mailbox, key: M.MatchKey, change: fn(edit M)) {
-  edit queue = @queues.entries.get(mailbox) else return
-  queue.amend(mailbox, key, change)
+// Changes each of a key's messages in a mailbox. Any that then has another mailbox or key is
+// removed, and returned.
+pub fn Store.amend(edit self, mailbox: M.Mailbox, key: M.MatchKey, change: fn(edit M)) -> List<M> {
+  edit queue = @queues.entries.get(mailbox) else return []
+  misfiled = queue.amend(mailbox, key, change)
+  if not misfiled.is_empty() and queue.oldest_serial(key) is none {
+    remove_holder(edit @holders, key, mailbox)
+    if queue.count() == 0 { _ = @queues.remove(mailbox) }
+  }
+
+  misfiled
 }
 
 pub fn Store.count(self, mailbox: M.Mailbox) -> Size {

@@ -1,4 +1,4 @@
-import joins { Joins, KeyedReaction, Message }
+import joins { Joins, KeyedReaction, Message, Misfiled }
 
 // A name is written as in "A1". The capital letter, if there is one, is its key.
 data Payment { name: Text, amount: Int = 80 }
@@ -114,6 +114,44 @@ test "the change sees each of the key's messages once, oldest first" {
   expect seen == [parcel("A1"), parcel("A2")]
 }
 
+// Redirects A's parcels, but puts another event in place of the one with this name. Describes what
+// that withdraws.
+fn misfile(edit orders: Orders, name: Str, other: Event) -> Text {
+  _ = orders.amend(:parcels, 'A', (edit event) => {
+    if edit event is :parcel(found) { found.address = "York" }
+    if event is :parcel(found) and found.name == name { event = other }
+  }) catch Misfiled { messages } {
+    return describe(messages)
+  }
+
+  "nothing"
+}
+
+test "a message that's given another key or mailbox is handed back, and the others are amended" {
+  other = each(parcel("B2"), parcel(""), payment("A2"))
+  var orders = Orders.with_keys([ship])
+  queue(edit orders, [payment("A"), parcel("A1"), parcel("A2"), parcel("A3")])
+  queue(edit orders, [parcel("B"), payment("B")])
+  expect misfile(edit orders, "A2", other) == describe([other])
+  expect fire(edit orders, :courier(1)) == "ship: payment A for 80, parcel A1 to York, courier 1"
+  expect describe(orders.into_waiting()) == "payment B for 80, parcel A3 to York, parcel B to Leeds"
+}
+
+test "an order whose parcel is handed back takes the turn of its next one, or leaves the line" {
+  var orders = Orders.with_keys([ship])
+  queue(edit orders, [payment("A"), parcel("A1"), payment("B"), parcel("B"), parcel("A2")])
+  expect misfile(edit orders, "A1", parcel("C")) == "parcel C to Leeds"
+  expect fire(edit orders, :courier(1)) == "ship: payment B for 80, parcel B to Leeds, courier 1"
+  expect misfile(edit orders, "A2", parcel("C")) == "parcel C to Leeds"
+  queue(edit orders, [:courier(2)])
+  expect fire(edit orders, parcel("A3")) == "ship: payment A for 80, parcel A3 to Leeds, courier 2"
+}
+
+test "the failure says what happened" {
+  expect "{Misfiled { messages: [parcel("B")] }}"
+    == "an amendment changed a message's mailbox or key, so 1 had to be withdrawn"
+}
+
 // The compiler refuses any code that would copy one.
 unique type Sealed { event: Event }
 
@@ -143,4 +181,19 @@ test "messages that can't be copied are amended, and withdrawn in the order firs
   expect redirected == 2
   expect describe(orders.withdraw('A').map(sealed => sealed.event))
     == "parcel A1 to York, payment A for 90, parcel A2 to York"
+}
+
+test "messages that can't be copied are handed back too, oldest first" {
+  var orders = Joins<Text, Sealed>.with_keys([ship])
+  for event in [parcel("A1"), parcel("A2")] { expect orders.send(Sealed { event }) is none }
+
+  _ = orders.amend(:parcels, 'A', (edit sealed) => {
+    if edit sealed.event is :parcel(found) { found.name = "B{found.name[1..]}" }
+  }) catch misfiled {
+    for message in take misfiled.messages { expect orders.send(message) is none }
+  }
+
+  expect orders.withdraw('A').is_empty()
+  expect describe(orders.withdraw('B').map(sealed => sealed.event))
+    == "parcel B1 to Leeds, parcel B2 to Leeds"
 }
