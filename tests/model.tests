@@ -1,12 +1,12 @@
 // Compares the package with a slow model that's written from the spec's and the ticket's words.
-import joins { Firing, Joins, KeyedReaction, Marked, Message, Reaction }
+import joins { Firing, Joins, KeyedReaction, Marked, Message, Misfiled, Reaction }
 import random
 
 type Slot = a | b | c | d  // With so few, random reactions often compete.
 type Tag = x | y | z
 
 // The serial counts the earlier sends, so no two letters are equal.
-data Letter { to: Slot, tag: Tag?, serial: Int }
+data Letter { to: Slot, tag: Tag?, serial: Int, amendments: Int = 0 }
 
 Letter is Message {
   fn mailbox(self) -> Slot { @to }
@@ -14,7 +14,19 @@ Letter is Message {
 }
 
 data Need { slot: Slot, is_matched: Bool }
-type Step = send(Slot, Tag?) | withdraw(Tag)
+
+// An amendment is counted on each letter. It may also readdress those with an even serial.
+data Amendment { slot: Slot, tag: Tag, readdress: (Slot, Tag?)? = none }
+type Step = send(Slot, Tag?) | withdraw(Tag) | amend(Amendment)
+
+fn Amendment.covers(self, letter: Letter) -> Bool { letter.to == @slot and letter.tag == @tag }
+
+fn Amendment.change(self, edit letter: Letter) {
+  letter.amendments += 1
+  if @readdress is some((to, tag)) and letter.serial % 2 == 0 {
+    letter = Letter { ..letter, to, tag }
+  }
+}
 
 // It keeps all the waiting letters in one list, and tries every reaction and key after every step.
 type Model { reactions: List<List<Need>>, letters: List<Letter> = [] }
@@ -51,6 +63,20 @@ fn Model.choice_for(self, needs: [Need], tag: Tag) -> List<Letter>? {
   }
 
   letters
+}
+
+// Returns how many letters it changed, and those that it withdrew since they no longer belong.
+fn Model.amend(edit self, amendment: Amendment) -> (Int, List<Letter>) {
+  var count = 0, misfiled = List<Letter>()
+  for edit letter in @letters {
+    if not amendment.covers(letter) { continue }
+    amendment.change(edit letter)
+    count += 1
+    if not amendment.covers(letter) { misfiled.push(letter) }
+  }
+
+  @letters.retain(letter => not misfiled.has(letter))
+  (count, misfiled)
 }
 
 fn Model.has(self, slot: Slot) -> Bool { @letters.any(letter => letter.to == slot) }
@@ -92,6 +118,7 @@ fn compare(take joins: Joins<Int, Letter>, take model: Model, steps: [Step]) {
         expect joins.withdraw(tag) == model.letters.filter(each => each.tag == tag)
         model.letters.retain(each => each.tag != tag)
       }
+      :amend(amendment) => expect_same_amendment(edit joins, edit model, amendment)
     }
 
     expect firings == model.settle()
@@ -110,6 +137,20 @@ fn compare(take joins: Joins<Int, Letter>, take model: Model, steps: [Step]) {
   expect leftovers.chunks_by(letter => letter.to).size == Slot.all.count(slot => model.has(slot))
   expect leftovers.sorted_by(letter => Int(letter.to))
     == model.letters.sorted_by(letter => Int(letter.to))
+}
+
+fn expect_same_amendment(edit joins: Joins<Int, Letter>, edit model: Model, amendment: Amendment) {
+  (count, misfiled) = model.amend(amendment)
+  amended = joins.amend(
+    amendment.slot,
+    amendment.tag,
+    (edit letter) => amendment.change(edit letter),
+  ) catch Misfiled { messages } {
+    expect messages == misfiled and not misfiled.is_empty()
+    return
+  }
+
+  expect amended == count and misfiled.is_empty()
 }
 
 // A reaction's first mailbox, and some others that may repeat it or each other.
@@ -142,7 +183,7 @@ test "a long run agrees, as its queues grow and drain" {
 
 data KeyedDraft { first: Need, more: List<Need> }
 
-test "any marks, keys and withdrawals agree with the model" (
+test "any marks, keys, withdrawals and amendments agree with the model" (
   drafts: List<KeyedDraft>,
   steps: List<Step>,
 ) {
@@ -150,6 +191,12 @@ test "any marks, keys and withdrawals agree with the model" (
     draft => Map.of([draft.first].list() + draft.more, need => (need.slot, need)).values()
   )
   expect_keyed_agreement(reactions, steps)
+}
+
+fn random_amendment(edit rng: random.Rng) -> Amendment {
+  amendment = Amendment { slot: Slot.all[rng.below(3)], tag: Tag.all[rng.below(3)] }
+  if rng.below(3) > 0 { return amendment }
+  Amendment { ..amendment, readdress: (Slot.all[rng.below(4)], Tag.all.get(rng.below(4))) }
 }
 
 // Generated runs are short, and seldom have several keys in line while a rival takes their letters.
@@ -176,6 +223,8 @@ test "busy runs agree, as keys line up for a scarce mailbox and other reactions 
         1 | 2 => :send(to, none)
         else => :send(to, tag)
       })
+
+      if rng.below(4) == 0 { steps.push(:amend(random_amendment(edit rng))) }
     }
   }
 

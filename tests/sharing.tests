@@ -114,3 +114,42 @@ test "when tasks cancel jobs as others send, each job is run or withdrawn, and n
     expect jobs.sorted() == [0, 1, 2, 3, 4, 5, 6, 7]
   }
 }
+
+data Part { order: Int, is_payment: Bool, amount: Int = 80 }
+
+Part is Message {
+  fn mailbox(self) -> Bool { @is_payment }
+  fn match_key(self) -> Int? { @order }
+}
+
+type Till { joins: Joins<Text, Part> }
+
+// Returns the amount that was paid, if this completes an order.
+fn Till.send(edit self, part: Part) -> Int? { (try @joins.send(part)).messages[0].amount }
+
+fn Till.top_up(edit self, order: Int) -> Size {
+  @joins.amend(true, order, (edit payment) => { payment.amount += 5 }) catch _ {
+    panic("the amount picks neither the mailbox nor the key")
+  }
+}
+
+shared port Shop = Till { send, top_up }
+
+test "when tasks top up payments as others ship them, just the top-ups that were counted are paid" {
+  pair = KeyedReaction<Text, Bool> { label: "pair", mailboxes: [:matched(true), :matched(false)] }
+  with Shop = Till { joins: Joins<Text, Part>.with_keys([pair]) } {
+    var balances = List<Int>()
+    simulate(() => {
+      // Each of three orders has a task for its payment, one for its parcel and three for top-ups.
+      balances = tasks.map(List.filled_by(15, n => n), n => {
+        _ = tasks.sleep(1ms * Sim.below(10))
+        if n >= 6 { return -5 * Shop.top_up(n % 3) }
+        Shop.send(Part { order: n % 3, is_payment: n < 3 }) else 0
+      })
+    })
+
+    for order in 0..3 {
+      expect List.filled_by(5, n => balances[order + 3 * n]).sum() == 80
+    }
+  }
+}
