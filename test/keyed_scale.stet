@@ -1,5 +1,5 @@
 // Runs keys at sizes that the other tests don't reach, and prints how long each case takes.
-import joins { Joins, KeyedReaction, Marked, Message }
+import joins { Joins, KeyedReaction, Marked, Message, Misfiled }
 import random
 import tasks
 
@@ -144,6 +144,74 @@ fn rushes() {
   }
 }
 
+// A letter with an address, which has a type of its own so that the cases above stay as small.
+data Addressed { letter: Letter, address: Text = "Leeds" }
+
+Addressed is Message {
+  fn mailbox(self) -> Int { @letter.to }
+  fn match_key(self) -> Int? { @letter.key }
+}
+
+fn redirected_newest_first() {
+  var post = Joins<Int, Addressed>.with_keys([ship])
+  for key in 0..500_000 {
+    for letter in [payment(key), parcel(key)] {
+      if post.send(Addressed { letter }) is not none { panic("{key} shipped with no courier") }
+    }
+  }
+
+  for key in reverse 0..500_000 {
+    amended = post.amend(parcel(key).to, key, (edit found) => { found.address = "York" })
+    if amended != 1 { panic("redirecting {key} amended {amended}") }
+  }
+
+  for key in 0..500_000 {
+    firing = post.send(Addressed { letter: courier }) else panic("a courier fired nothing")
+    expected = [
+      Addressed { letter: payment(key) },
+      Addressed { letter: parcel(key), address: "York" },
+      Addressed { letter: courier },
+    ]
+
+    if firing.messages != expected { panic("{key} lost its turn, or its new address") }
+  }
+}
+
+// Gives every second one of a key's letters no key, and returns how many were handed back.
+fn misfile_half(edit post: Post, to: Int, key: Int) -> Size {
+  var seen = 0
+  _ = post.amend(to, key, (edit letter) => {
+    if seen % 2 == 0 { letter.key = none }
+    seen += 1
+  }) catch Misfiled { messages } {
+    return messages.size
+  }
+
+  0
+}
+
+fn misfiled_from_one_key() {
+  var post = Post.with_keys([ship])
+  for _ in 0..1_000_000 { must_queue(edit post, [parcel(7)]) }
+  if misfile_half(edit post, 1, 7) != 500_000 { panic("the wrong parcels were handed back") }
+  must_withdraw(edit post, 7, List.filled(500_000, parcel(7)))
+}
+
+// These keys leave by amendments, and each has a mailbox of its own too.
+fn misfiled_behind_one_that_stays() {
+  var post = Post.with_keys([ship])
+  must_queue(edit post, [payment(-1), parcel(-1)])
+  for key in 0..1_000_000 {
+    letters = [payment(key), parcel(key), Letter { to: 10 + key, key }]
+    must_queue(edit post, letters)
+    for letter in letters {
+      if misfile_half(edit post, letter.to, key) != 1 { panic("{key} wasn't handed back") }
+    }
+  }
+
+  must_ship(edit post, -1)
+}
+
 fn timed<E: Copy>(name: Str, megabytes: Int, run: concurrent fn() fails E)
     fails E | tasks.StopReport {
   start = Clock.monotonic()
@@ -162,4 +230,7 @@ fn main() {
   timed("350,000 orders moved in line by refunds", 3000, refunds_reorder_the_line)
   timed("1 million refunds, beside 40,000 reactions", 3000, refunds_beside_many_reactions)
   timed("3 keys in 200,000 matched mailboxes", 3000, wide_reaction)
+  timed("500,000 orders redirected and shipped", 3000, redirected_newest_first)
+  timed("1 million parcels with one key amended, and half misfiled", 3000, misfiled_from_one_key)
+  timed("1 million keys misfiled, in 1 MB", 1, misfiled_behind_one_that_stays)
 }
