@@ -436,12 +436,47 @@ pub fn Joins.withdraw(edit self, key: M.MatchKey) -> List<M> {
 // withdrawn, and the call fails with it once the others have been amended.
 pub fn Joins.amend(edit self, mailbox: M.Mailbox, key: M.MatchKey, change: fn(edit M)) -> Size
     fails Misfiled<M> {
+  spec before = (old self).messages_in(mailbox)
+
+  claim @has_reactions_of(old self)
+
+  // Whatever the change does, no other message is changed, lost or reordered.
+  claim identical(without_key(@messages_in(mailbox), key), without_key(before, key))
+  claim every other: M.Mailbox {
+    other == mailbox or identical(@messages_in(other), (old self).messages_in(other))
+  }
+
+  claim if succeeds { result == with_key(before, key).size }
+  claim with_key(before, key).size > 0 or (succeeds and identical(self, old self))
+
+  // Each message keeps its place in its mailbox and its serial, and each key keeps its turns.
+  claim if succeeds {
+    keeps_places(before, key, @messages_in(mailbox))
+      and @store.has_serials_of(old @store)
+      and identical(@lines, old @lines)
+  }
+
+  // It only fails with messages that no longer belong, and it hands back as many as have left.
+  claim if fails problem {
+    problem.messages.size > 0
+      and problem.messages.size + @messages_in(mailbox).size == before.size
+      and every message in problem.messages {
+        message.mailbox() != mailbox or message.match_key() != key
+      }
+  }
+
   oldest = @store.oldest_serial(mailbox, key)
   messages = @store.amend(mailbox, key, change)
+  proof { (old self).amendment(mailbox, key, messages, @store) }
   if messages.is_empty() { return @store.count_with_key(mailbox, key) }
 
   next = @store.oldest_serial(mailbox, key)
-  if next != oldest { @lines.update(mailbox, key, next) }
+  if next != oldest {
+    proof turn_is_free(@reactions, old @store, @lines, @store, mailbox, key)
+    @lines.update(mailbox, key, next)
+    proof stays_in_step(@reactions, old @store, old @lines, @store, @lines, mailbox, key)
+  }
+
   fail Misfiled { messages }
 }
 
@@ -558,6 +593,34 @@ pub spec fn takes_oldest<M: Message>(
   before.find_where(message => wanted is none or message.match_key() == wanted) is some(at)
     and identical(taken, before[at])
     and identical(after, before.without(at))
+}
+
+// Whether `after` is what an amendment of a key may leave of a mailbox that had `before`.
+pub spec fn is_amended<M: Message>(
+  before: [M],
+  mailbox: M.Mailbox,
+  key: M.MatchKey,
+  misfiled: [M],
+  after: [M],
+) -> Bool {
+  identical(without_key(after, key), without_key(before, key))
+    and after.size + misfiled.size == before.size
+    and (every message in misfiled { message.mailbox() != mailbox or message.match_key() != key })
+    and (misfiled.size > 0 or keeps_places(before, key, after))
+    and if every message in before { message.mailbox() == mailbox } {
+      every message in after { message.mailbox() == mailbox }
+    }
+}
+
+// Whether a key's messages stand just where they did, and every other message is as it was.
+pub spec fn keeps_places<M: Message>(before: [M], key: M.MatchKey, after: [M]) -> Bool {
+  after.size == before.size and every at in 0..before.size {
+    if before[at].match_key() == key {
+      after[at].match_key() == key
+    } else {
+      identical(after[at], before[at])
+    }
+  }
 }
 
 // The messages of a list that belong in a mailbox, in the same order.

@@ -3,7 +3,7 @@
 part proofs/queue
 
 import sorted { Entry, SortedMap }
-import ./joins { Message, takes_oldest, with_key, without_key }
+import ./joins { Message, is_amended, takes_oldest, with_key, without_key }
 import ./serials { file_under, too_many_messages }
 import ./shrinking_map { ShrinkingMap }
 
@@ -137,18 +137,70 @@ pub fn Queue.withdraw(edit self, key: M.MatchKey) -> List<Entry<Int, M>> {
 // Changes each of the key's messages where it is, oldest first. Any that then has another mailbox
 // or key is removed, and returned.
 pub fn Queue.amend(edit self, mailbox: M.Mailbox, key: M.MatchKey, change: fn(edit M)) -> List<M> {
+  claim is_amended((old self).items(), mailbox, key, result, @items())
+  claim @serials_for(key).size + result.size == (old self).serials_for(key).size
+  claim every serial in @serials_for(key) { (old self).serials_for(key).has(serial) }
+  claim result.size > 0 or @serials_for(key) == (old self).serials_for(key)
+  claim every other: M.MatchKey {
+    other == key or @serials_for(other) == (old self).serials_for(other)
+  }
+
+  claim every limit: Int {
+    if (old self).is_below(limit) { @is_below(limit) }
+  }
+
+  claim (old self).serials_for(key).size > 0 or identical(self, old self)
+
   serials = @serials.entries.get(key) else return []
+  spec start = @numbered.entries()
+  spec all = serials.items()
   var kept = Deque<Int>(), misfiled = List<M>()
-  for serial in serials {
+  for done, serial in serials {
+    invariant @numbered.is_valid()
+    invariant serials_of(having_key(@numbered.entries(), key)) == kept.items() + all[done..]
+    invariant kept.size + misfiled.size == done
+    invariant misfiled.size > 0 or kept.items() == all[..done]
+    invariant every each in kept.items() { all.has(each) }
+    invariant keeps_others(start, key, @numbered.entries())
+    invariant is_amended(
+      messages_of(start),
+      mailbox,
+      key,
+      misfiled,
+      messages_of(@numbered.entries()),
+    )
+
+    spec before = @numbered.entries()
+    spec at = position_with_key(before, key, kept.size)
+    proof @numbered.is_ascending_when_valid()
+    proof splits_at(before, key, kept.items(), serial, all[done + 1..], at)
     edit message = @numbered.get(serial) else panic("the index has only waiting messages")
     change(edit message)
+    spec changed = Entry { key: serial, value: message }
+    proof replaces_at(before, at, changed)
     if message.mailbox() == mailbox and message.match_key() == key {
+      prove identical(@numbered.entries(), before[..at] + [changed] + before[at + 1..])
+      proof keeps_one(start, before, at, changed, mailbox, key, misfiled)
       kept.push_back(serial)
     } else {
+      proof @numbered.is_ascending_when_valid()
+      proof removes_at(@numbered.entries(), at)
+      proof drops_one(start, before, at, changed.value, mailbox, key, misfiled)
+      spec earlier = misfiled
       misfiled.push(@numbered.remove(serial) else panic("the message was just changed"))
+      prove identical(misfiled, earlier + [changed.value])
+      prove identical(@numbered.entries(), before[..at] + before[at + 1..])
     }
   }
 
+  proof amends_behind(
+    @plain.items(),
+    messages_of(start),
+    mailbox,
+    key,
+    misfiled,
+    messages_of(@numbered.entries()),
+  )
   if kept.is_empty() { _ = @serials.remove(key) } else { @serials.entries[key] = kept }
   misfiled
 }

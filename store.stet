@@ -3,7 +3,9 @@
 part proofs/store
 
 import sorted { Entry }
-import ./joins { Message, addressed_to, are_grouped, takes_oldest, with_key, without_key }
+import ./joins {
+  Message, addressed_to, are_grouped, is_amended, takes_oldest, with_key, without_key,
+}
 import ./queue { Queue, messages_of }
 import ./shrinking_map { ShrinkingMap }
 
@@ -267,11 +269,37 @@ fn withdraw_from<M: Message>(
 // Changes each of a key's messages in a mailbox. Any that then has another mailbox or key is
 // removed, and returned.
 pub fn Store.amend(edit self, mailbox: M.Mailbox, key: M.MatchKey, change: fn(edit M)) -> List<M> {
+  claim is_amended((old self).messages_in(mailbox), mailbox, key, result, @messages_in(mailbox))
+  claim every other: M.Mailbox {
+    other == mailbox or identical(@messages_in(other), (old self).messages_in(other))
+  }
+
+  claim result.size > 0 or @has_serials_of(old self)
+  claim if @oldest(mailbox, key) == (old self).oldest(mailbox, key) {
+    @has_oldest_of(old self)
+  } else {
+    @follows_taking(old self, mailbox, key)
+  }
+
+  claim (old self).oldest(mailbox, key) is not none or identical(self, old self)
+
   edit queue = @queues.entries.get(mailbox) else return []
+  proof queue.serials_rise(key)
   misfiled = queue.amend(mailbox, key, change)
   if not misfiled.is_empty() and queue.oldest_serial(key) is none {
     remove_holder(edit @holders, key, mailbox)
     if queue.count() == 0 { _ = @queues.remove(mailbox) }
+  }
+
+  prove every each: M.Mailbox {
+    every other: M.MatchKey {
+      (each == mailbox and other == key)
+        or serials_in(@queues, each, other) == serials_in(old @queues, each, other)
+    }
+  }
+
+  prove every serial in serials_in(@queues, mailbox, key) {
+    serials_in(old @queues, mailbox, key).has(serial)
   }
 
   misfiled
@@ -401,6 +429,22 @@ pub spec fn Store.follows_taking(
         @oldest(each, key) == before.oldest(each, key)
       }
     }
+  }
+}
+
+// Whether every key has messages with the same serials in every mailbox, and so the same places.
+pub spec fn Store.has_serials_of(self, before: Store<M>) -> Bool {
+  @next_serial == before.next_serial and every mailbox: M.Mailbox {
+    every key: M.MatchKey {
+      serials_in(@queues, mailbox, key) == serials_in(before.queues, mailbox, key)
+    }
+  }
+}
+
+// The same, for just each key's oldest message in each mailbox.
+pub spec fn Store.has_oldest_of(self, before: Store<M>) -> Bool {
+  every mailbox: M.Mailbox {
+    every key: M.MatchKey { @oldest(mailbox, key) == before.oldest(mailbox, key) }
   }
 }
 

@@ -55,3 +55,130 @@ proof fn removes_at<M: Message>(entries: [Entry<Int, M>], at: Int) {
   require sorted.is_ascending(entries), 0 <= at < entries.size
   claim identical(sorted.without_key(entries, entries[at].key), entries.without(at))
 }
+
+// The position of the entry with a key that has `skipped` others with that key before it.
+spec fn position_with_key<M: Message>(
+  entries: [Entry<Int, M>],
+  key: M.MatchKey,
+  skipped: Int,
+) -> Int {
+  claim if 0 <= skipped < having_key(entries, key).size {
+    0 <= result < entries.size
+      and entries[result].value.match_key() == key
+      and having_key(entries[..result], key).size == skipped
+  }
+
+  if entries.size == 0 { return 0 }
+  front = entries[..entries.size - 1]
+  if skipped < having_key(front, key).size {
+    position_with_key(front, key, skipped)
+  } else {
+    front.size
+  }
+}
+
+proof fn splits_at<M: Message>(
+  entries: [Entry<Int, M>],
+  key: M.MatchKey,
+  earlier: [Int],
+  serial: Int,
+  later: [Int],
+  at: Int,
+) {
+  require serials_of(having_key(entries, key)) == earlier + [serial] + later
+  require at == position_with_key(entries, key, earlier.size)
+  claim 0 <= at < entries.size
+    and entries[at].key == serial
+    and entries[at].value.match_key() == key
+  claim serials_of(having_key(entries[..at], key)) == earlier
+  claim serials_of(having_key(entries[at + 1..], key)) == later
+
+  prove identical(entries, entries[..at] + [entries[at]] + entries[at + 1..])
+  prove serials_of(having_key(entries, key))
+    == serials_of(having_key(entries[..at], key))
+      + [entries[at].key]
+      + serials_of(having_key(entries[at + 1..], key))
+}
+
+proof fn replaces_at<M: Message>(entries: [Entry<Int, M>], at: Int, changed: Entry<Int, M>) {
+  require sorted.is_ascending(entries), 0 <= at < entries.size, entries[at].key == changed.key
+  claim identical(
+    sorted.with_entry(entries, changed),
+    entries[..at] + [changed] + entries[at + 1..],
+  )
+}
+
+// Whether the other keys have the entries that they had, and no serial is new.
+spec fn keeps_others<M: Message>(
+  before: [Entry<Int, M>],
+  key: M.MatchKey,
+  after: [Entry<Int, M>],
+) -> Bool {
+  (every other: M.MatchKey {
+    other == key or identical(having_key(after, other), having_key(before, other))
+  })
+    and every limit: Int {
+      if every entry in before { entry.key < limit } {
+        every entry in after { entry.key < limit }
+      }
+    }
+}
+
+proof fn keeps_one<M: Message>(
+  start: [Entry<Int, M>],
+  before: [Entry<Int, M>],
+  at: Int,
+  changed: Entry<Int, M>,
+  mailbox: M.Mailbox,
+  key: M.MatchKey,
+  misfiled: [M],
+) {
+  spec after = before[..at] + [changed] + before[at + 1..]
+
+  require 0 <= at < before.size, before[at].key == changed.key, before[at].value.match_key() == key
+  require changed.value.mailbox() == mailbox, changed.value.match_key() == key
+  require keeps_others(start, key, before)
+  require is_amended(messages_of(start), mailbox, key, misfiled, messages_of(before))
+
+  claim keeps_others(start, key, after)
+  claim is_amended(messages_of(start), mailbox, key, misfiled, messages_of(after))
+  claim serials_of(having_key(after, key)) == serials_of(having_key(before, key))
+
+  prove identical(before, before[..at] + [before[at]] + before[at + 1..])
+}
+
+proof fn drops_one<M: Message>(
+  start: [Entry<Int, M>],
+  before: [Entry<Int, M>],
+  at: Int,
+  changed: M,
+  mailbox: M.Mailbox,
+  key: M.MatchKey,
+  misfiled: [M],
+) {
+  spec after = before[..at] + before[at + 1..]
+
+  require 0 <= at < before.size, before[at].value.match_key() == key
+  require changed.mailbox() != mailbox or changed.match_key() != key
+  require keeps_others(start, key, before)
+  require is_amended(messages_of(start), mailbox, key, misfiled, messages_of(before))
+
+  claim keeps_others(start, key, after)
+  claim is_amended(messages_of(start), mailbox, key, misfiled + [changed], messages_of(after))
+  claim serials_of(having_key(after, key))
+    == serials_of(having_key(before[..at], key)) + serials_of(having_key(before[at + 1..], key))
+
+  prove identical(before, before[..at] + [before[at]] + before[at + 1..])
+}
+
+proof fn amends_behind<M: Message>(
+  plain: [M],
+  before: [M],
+  mailbox: M.Mailbox,
+  key: M.MatchKey,
+  misfiled: [M],
+  after: [M],
+) {
+  require is_amended(before, mailbox, key, misfiled, after)
+  claim is_amended(plain + before, mailbox, key, misfiled, plain + after)
+}
