@@ -1,8 +1,8 @@
 // Laws about a whole run. They don't mention the tie rule, only the harm that must never happen.
 // This file has no "pub module" line, so the package's users can't import it.
 import ./joins {
-  BadReaction, Joins, KeyedReaction, Message, Reaction, addressed_to, takes_oldest, with_key,
-  without_key,
+  BadReaction, Joins, KeyedReaction, Message, Misfiled, Reaction, addressed_to, takes_oldest,
+  with_key, without_key,
 }
 import ./reactions { ReactionTable, are_distinct, is_well_formed, unmarked }
 import ./serials { too_many_messages }
@@ -272,6 +272,20 @@ pub fn look_into<Label: Copy + Owned, M: Message + Copy>(
     joins.waiting_count_with_key(mailbox, key),
     joins.waiting_with_key(mailbox, key),
   )
+}
+
+// Stands for any change that returns, even one that gives a message another mailbox or key.
+pub trait Changeable { change(edit self) uses nothing }
+
+pub fn amend_anyhow<Label: Copy + Owned, M: Message + Changeable>(
+  edit joins: Joins<Label, M>,
+  mailbox: M.Mailbox,
+  key: M.MatchKey,
+) -> Size fails Misfiled<M> {
+  claim never panics
+  claim terminates
+
+  joins.amend(mailbox, key, (edit message) => message.change())
 }
 
 // A claim about calls can't see into an unknown `mailbox` method, so the next one needs a real
