@@ -41,4 +41,4 @@
 - A reaction can't name a mailbox twice, even once as matched and once as unmatched.
 - If several reactions are bad, the first is reported, by its index from 0.
 - `into_waiting` groups the messages by mailbox, with each mailbox's oldest first.
-- An amendment goes through the key's messages oldest first, and fires nothing. Its change can't fail.
+- An amendment's change can't fail, so check a new address or amount before amending.

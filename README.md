@@ -98,6 +98,50 @@ fn main() {
 - **If several keys are complete,** look at the newest of the matched messages that would be taken
   for each. The key for which that one was sent earliest wins.
 
+## Amending a message that's waiting
+Name a mailbox and a key, and give a change to make to each of that key's messages there:
+
+```stet
+import local/joins { Joins, Message, Reaction }
+
+data Parcel { order: Int, address: Text = "Leeds" }
+type Event = parcel(Parcel) | courier(Text)
+type Inbox = parcels | couriers
+type Action = ship
+
+Event is Message {
+  fn mailbox(self) -> Inbox {
+    if self is :parcel(_) { :parcels } else { :couriers }
+  }
+
+  fn match_key(self) -> Int? {
+    if self is :parcel(parcel) { parcel.order } else { none }
+  }
+}
+
+fn main() {
+  var orders =
+    Joins<Action, Event>.new([Reaction { label: :ship, mailboxes: [:parcels, :couriers] }])
+
+  for order in [1, 2] { _ = orders.send(:parcel(Parcel { order })) }
+  amended = orders.amend(:parcels, 1, (edit event) => {
+    if edit event is :parcel(parcel) { parcel.address = "York" }
+  })
+
+  Console.print("{amended} amended")  // 1 amended
+
+  firing = orders.send(:courier("Al")) else panic("a parcel was waiting")
+  [:parcel(first), _] = firing.messages else panic("not the reaction's order")
+  Console.print("order {first.order} goes to {first.address}")  // order 1 goes to York
+}
+```
+
+- **An amended message counts as sent when it first was,** so its order keeps its place. Messages
+  that are sent later aren't changed.
+- **The change should leave a message's mailbox and key alone.** If it doesn't, that message is
+  withdrawn. The key's others are still amended, and then the call fails with a `Misfiled`, whose
+  `messages` are the withdrawn ones, as amended. Catch it to keep them, or to send them again.
+
 ## Calls
 | Call | What it does |
 |-|-|
@@ -105,6 +149,7 @@ fn main() {
 | `Joins<Label, M>.with_keys(reactions)` | The same, for a list of `KeyedReaction`. With `new`, every mailbox is unmatched. |
 | `send(message)` | Returns none if the message was queued, or else a `Firing` with a `label` and `messages`, which are in the order that the reaction names their mailboxes. |
 | `withdraw(key)` | Returns all of a key's waiting messages, from every mailbox, in the order that they were sent. Nothing fires, and the key can be used again. |
+| `amend(mailbox, key, change)` | Makes the change once to each of the key's messages that are waiting there, oldest first, and returns how many that was. They keep their places, and nothing fires. It fails with a `Misfiled` if the change gives one another mailbox or key. |
 | `waiting_count(mailbox)` | Says how many messages are waiting there. |
 | `waiting(mailbox)` | Returns copies of them, oldest first. |
 | `waiting_count_with_key(mailbox, key)`, `waiting_with_key(mailbox, key)` | The same, for one key's messages. |
@@ -135,8 +180,8 @@ fn main() {
 
 ## What's proved
 Unless a line says otherwise, the proofs are checked for stand-in types of which only the traits are
-known. They assume that your `mailbox` and `match_key` methods return, and that Stet's own
-collections are right.
+known. They assume that your `mailbox` and `match_key` methods and your change to a message return,
+and that Stet's own collections are right.
 - No message is lost or used twice. After any series of sends and withdrawals, those calls and
   `into_waiting` together give back each message once, even if it can't be copied. None overtakes an
   older one with the same mailbox and key. If the `Joins` came from `new` and nothing is withdrawn,
@@ -151,6 +196,14 @@ collections are right.
 - When a call returns, no reaction could fire, for any key.
 - `withdraw` returns just the key's messages, in the order that they were sent, and leaves the others
   in their order.
+- Whatever its change does, `amend` leaves every message as it was, and in its order, but for that
+  key's in that mailbox. If none of those is waiting, it returns 0 and changes nothing.
+- When `amend` succeeds, it returns how many of the key's messages were waiting there. Every message
+  keeps its place in its mailbox and in the order of sending, and every complete key keeps its turn.
+  That the change is made once to each, and is kept, is only tested.
+- When `amend` fails, it hands back as many messages as have left the mailbox, and each has another
+  mailbox or key. That those are the changed ones, and that the key's others keep their places, is
+  only tested.
 - Every message waits in, and is taken from, the mailbox that its `mailbox` method gives. It's up to
   you that this method gives each case its own mailbox.
 - The index that a send goes through lists just the reactions that name its mailbox, and no other
@@ -165,7 +218,7 @@ collections are right.
 - `waiting`, `waiting_count` and their forms for one key report just what's waiting.
 - `into_waiting` returns just what's waiting, once each, grouped by mailbox and oldest first.
 
-Sharing among tasks, the wording of a `BadReaction`, and the time and memory that calls take are only
+Sharing among tasks, the wording of the failures, and the time and memory that calls take are only
 tested. The tests also compare the package with a slow model (tests/model.tests), run the examples
 above in a project of their own (test/readme.sh), build a program from before there were keys
 (test/no_keys.sh), and check that copying a `Joins` is refused (test/misuse.sh).

@@ -11,7 +11,7 @@ cd "$project"
 stet new . tool empty
 stet add "$package" local/joins
 
-for number in 1 2; do
+for number in 1 2 3; do
   awk -v wanted="$number" '
     /^```/ { inside = $0 == "```stet" && ++seen == wanted; next }
     inside
