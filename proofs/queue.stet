@@ -39,6 +39,10 @@ proof fn first_with_key<M: Message>(entries: [Entry<Int, M>], key: M.MatchKey, a
   claim every other: M.MatchKey {
     other == key or identical(having_key(entries, other), having_key(entries.without(at), other))
   }
+
+  // The prover finds these for the types here, but not for every type that a user's project has.
+  prove identical(entries, entries[..at] + [entries[at]] + entries[at + 1..])
+  prove identical(entries.without(at), entries[..at] + entries[at + 1..])
 }
 
 proof fn keeps_other_keys<M: Message>(before: [M], key: M.MatchKey, taken: M, after: [M]) {

@@ -1,6 +1,6 @@
 #!/bin/sh
 # Adds the package to a new project, as README.md says to, and runs the README's examples there. Each
-# has to print what the comments on its Console.print lines show.
+# has to print what the comments on its Console.print lines show, and the last has to be proved.
 set -eu
 
 package=$PWD
@@ -29,3 +29,6 @@ for number in 1 2 3; do
     exit 1
   fi
 done
+
+# A user's project proves the package's claims again for its own types, without proofs/found.
+stet prove --thorough
