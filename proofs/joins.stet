@@ -494,7 +494,6 @@ proof fn Joins.amendment(
 
   counts_by_key(@messages_in(mailbox), key)
   counts_by_key(after.messages_in(mailbox), key)
-  prove every each: M.Mailbox { is_within(after.messages_in(each), @messages_in(each)) }
   @stays_quiet(after)
   if after.has_oldest_of(@store) {
     prove every at in 0..@declared().size {

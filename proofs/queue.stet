@@ -40,9 +40,8 @@ proof fn first_with_key<M: Message>(entries: [Entry<Int, M>], key: M.MatchKey, a
     other == key or identical(having_key(entries, other), having_key(entries.without(at), other))
   }
 
-  // The prover finds these for the types here, but not for every type that a user's project has.
+  // The prover finds this for the types here, but not for every type that a user's project has.
   prove identical(entries, entries[..at] + [entries[at]] + entries[at + 1..])
-  prove identical(entries.without(at), entries[..at] + entries[at + 1..])
 }
 
 proof fn keeps_other_keys<M: Message>(before: [M], key: M.MatchKey, taken: M, after: [M]) {
@@ -98,10 +97,6 @@ proof fn splits_at<M: Message>(
   claim serials_of(having_key(entries[at + 1..], key)) == later
 
   prove identical(entries, entries[..at] + [entries[at]] + entries[at + 1..])
-  prove serials_of(having_key(entries, key))
-    == serials_of(having_key(entries[..at], key))
-      + [entries[at].key]
-      + serials_of(having_key(entries[at + 1..], key))
 }
 
 proof fn replaces_at<M: Message>(entries: [Entry<Int, M>], at: Int, changed: Entry<Int, M>) {
