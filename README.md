@@ -179,16 +179,21 @@ fn main() {
   bytes each, until it has none there. A mailbox keeps the room that messages with no key once needed.
 
 ## What's proved
-Unless a line says otherwise, the proofs are checked for stand-in types of which only the traits are
-known. They assume that your `mailbox` and `match_key` methods and your change to a message return,
-and that Stet's own collections are right.
-- No message is lost or used twice. After any series of sends and withdrawals, those calls and
+These rules hold whichever types you use, unless a line says otherwise. The proofs assume that your
+`mailbox` and `match_key` methods and your change to a message return, and that Stet's own collections
+are right.
+
+Stet also repeats proofs in your project, for your types, and there it can give up. With a key that's
+a `Bool`, an `Int?` or a variant such as `linux | mac`, a program runs, but `stet release` refuses it
+(REVIEWS.md). Keys of `Int` or `Text` have passed.
+
+- No message is lost or used twice by sends and withdrawals. After any series of them, those calls and
   `into_waiting` together give back each message once, even if it can't be copied. None overtakes an
   older one with the same mailbox and key. If the `Joins` came from `new` and nothing is withdrawn,
-  none overtakes any older one in its mailbox (proved.stet).
-- No send is refused, and no call in the table panics or hangs, unless memory runs out. Messages with
-  keys are numbered, so with those a send may also panic after 2^63 sends, or with 2^48 waiting in
-  one mailbox (proved.stet).
+  none overtakes any older one in its mailbox (proved.stet). For a series that has amendments too,
+  this is only tested.
+- No send is refused, and no call listed under Calls panics or hangs, unless memory runs out. With
+  keys, a send may also panic after 2^63 sends, or with 2^48 messages in one mailbox (proved.stet).
 - A send fires exactly when some reaction can, and fires the first such reaction. It takes the oldest
   message from each of that reaction's unmatched mailboxes, and nothing from one that it doesn't name.
 - The messages that it takes from matched mailboxes all have the same key, and each is that key's
@@ -196,22 +201,19 @@ and that Stet's own collections are right.
 - When a call returns, no reaction could fire, for any key.
 - `withdraw` returns just the key's messages, in the order that they were sent, and leaves the others
   in their order.
-- Whatever its change does, `amend` leaves every message as it was, and in its order, but for that
-  key's in that mailbox. If none of those is waiting, it returns 0 and changes nothing.
-- When `amend` succeeds, it returns how many of the key's messages were waiting there. Every message
-  keeps its place in its mailbox and in the order of sending, and every complete key keeps its turn.
-  That the change is made once to each, and is kept, is only tested.
+- `amend` changes only that key's messages in that mailbox. All the others stay as they were, and in
+  their order. If the key has none there, it returns 0 and changes nothing.
+- When `amend` succeeds, it returns how many of the key's messages were waiting there. The key keeps
+  its places in the mailbox and in the order of sending, and every complete key keeps its turn. That
+  each of those places still holds the same message, changed just once, is only tested.
 - When `amend` fails, it hands back as many messages as have left the mailbox, and each has another
   mailbox or key. That those are the changed ones, and that the key's others keep their places, is
   only tested.
 - Every message waits in, and is taken from, the mailbox that its `mailbox` method gives. It's up to
   you that this method gives each case its own mailbox.
-- The index that a send goes through lists just the reactions that name its mailbox, and no other
-  reaction is tested for being ready.
-- A send never asks the table of reactions for one that doesn't name its mailbox, even to skip it.
-  That's proved with numbers as the mailboxes, keys and labels (proved.stet). That the table itself
-  does no extra work is only tested, among 200,000 reactions (test/scale.stet), and so is the cost of
-  moving a key in other reactions' lines (test/keyed_scale.stet).
+- A send checks only the reactions that name its mailbox to see if they can fire. That it doesn't even
+  look up any other is proved just for `Int` mailboxes, keys and labels (proved.stet). A firing may
+  still move a key back in line for another reaction.
 - `new` and `with_keys` refuse a list exactly when one of its reactions names no mailbox, or names one
   twice. They report the first such reaction, and which of the two is wrong with it. `with_keys`
   matches just the mailboxes that are marked `:matched`.
@@ -219,6 +221,7 @@ and that Stet's own collections are right.
 - `into_waiting` returns just what's waiting, once each, grouped by mailbox and oldest first.
 
 Sharing among tasks, the wording of the failures, and the time and memory that calls take are only
-tested. The tests also compare the package with a slow model (tests/model.tests), run the examples
-above in a project of their own (test/readme.sh), build a program from before there were keys
-(test/no_keys.sh), and check that copying a `Joins` is refused (test/misuse.sh).
+tested, the last in test/scale.stet and test/keyed_scale.stet. The tests also compare the package with
+a slow model (tests/model.tests), run the examples above in a project of their own (test/readme.sh),
+build a program from before there were keys (test/no_keys.sh), and check that copying a `Joins` is
+refused (test/misuse.sh).
