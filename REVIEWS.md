@@ -64,3 +64,111 @@ fn main() {
   orders passed through in constant memory.
 - What README.md calls proved. The claims of `amend` would still hold if it swapped two of the key's
   own messages, and those about a whole run leave out amendments. The model found no fault in either.
+
+## 2027-01-06, a second review, at 6e17f22
+Two bugs. No call gave a wrong answer or panicked. Each program below is src/main.stet in a project
+made as above.
+
+### Bug 1: an ordinary order system can't be released, even with `Text` or `Int` keys
+This ends as the bug above does, but with keys that the first review and README.md list as passing.
+So the message's type matters too, and a fix should be tried on both reviews' programs.
+
+```stet
+import local/joins { Joins, KeyedReaction, Message }
+
+data Payment { order: Text, cents: Int }
+data Parcel { order: Text, address: Text }
+type Event = payment(Payment) | parcel(Parcel) | courier(Text)
+type Inbox = payments | parcels | couriers
+
+Event is Message {
+  fn mailbox(self) -> Inbox {
+    match self {
+      :payment(_) => :payments
+      :parcel(_) => :parcels
+      :courier(_) => :couriers
+    }
+  }
+
+  fn match_key(self) -> Text? {
+    match self {
+      :payment(payment) => payment.order
+      :parcel(parcel) => parcel.order
+      :courier(_) => none
+    }
+  }
+}
+
+fn main() {
+  var orders = Joins<Text, Event>.with_keys([
+    KeyedReaction {
+      label: "ship",
+      mailboxes: [:matched(:payments), :matched(:parcels), :unmatched(:couriers)],
+    },
+  ])
+
+  _ = orders.send(:payment(Payment { order: "A", cents: 80 }))
+  _ = orders.send(:parcel(Parcel { order: "A", address: "Leeds" }))
+  if orders.send(:courier("Al")) is some(firing) { Console.print(firing.label) }
+}
+```
+
+- **Right answer:** it proves and releases. It's the order system that SPEC.md and TICKET.md describe.
+- **What happened:** `stet run` rightly prints ship. But `stet prove --thorough` says NOT READY, and
+  `stet release` builds nothing: "the claim at deps/local.joins/store.stet:25 isn't proved". The search
+  reached its limit, for `Store.take_oldest<Event>`. A second try ended the same way.
+- **With `Int` keys** it releases, until it grows. Add the cases `cancellation(Cancellation)`, keyed by
+  the order in `data Cancellation { order: Int, reason: Text }`, and `auditor(Text)`, with no key, each
+  in a mailbox of its own. The release then fails at the same claim.
+- **With `Text` keys and more calls** it fails at proofs/queue.stet:38 too. That program had an `F64`
+  in `Parcel` and a variant for its labels, and it also withdrew, looked and ended.
+- All three fail at 4506c29 too, from before there were amendments.
+
+### Bug 2, minor: a program with no keys stops compiling if it has its own `match_key`
+```stet
+import local/joins { Joins, Message, Reaction }
+
+data Letter { to: Int, order: Int }
+
+fn Letter.match_key(self) -> Text { "order {@order}" }
+
+Letter is Message {
+  fn mailbox(self) -> Int { @to }
+}
+
+fn main() {
+  var joins = Joins<Int, Letter>.new([Reaction { label: 0, mailboxes: [0] }])
+  firing = joins.send(Letter { to: 0, order: 7 }) else return
+  Console.print(firing.messages[0].match_key())
+}
+```
+
+- **Right answer:** it prints "order 7", as it does at 4d31450, from before there were keys. NOTES.md's
+  rule 9 says that a program that uses no keys compiles unchanged.
+- **What happened:** "error: two-meanings: `Letter.match_key` has the name of the member `match_key`".
+  Few programs have a method of that name, and the error says to rename it. A field of that name is fine.
+
+### For the owner to decide
+1. **Forgetting `match_key` stops every order, with no warning.** Take it out of a program whose
+   reaction is `[:matched(0), :matched(1)]`. `stet check` passes, `with_keys` succeeds, and a message
+   to each mailbox just queues. That follows README.md's rules, but such a reaction can never fire.
+2. **README.md's warning about releases names only types of key,** and says that `Int` and `Text` have
+   passed. A reader would take those as safe, and bug 1 shows that they aren't.
+
+### What else was tried
+- Programs with no keys. Five cases holding records, floats and lists released, with a variant or a
+  `Text` as the mailbox. A plain variant that's its own mailbox proved under `must not panic`.
+- README.md's second example proved with `Text` keys, and so did a program with three cases and `Int`
+  keys that also amended, withdrew, looked and ended. The package's own `stet release` passed.
+- Two million sends, amendments and withdrawals from several cores, through a locked port. The amounts
+  added up, and no firing mixed keys.
+- 100,000 unique messages with a cleanup, through firings, withdrawals, misfiling and `into_waiting`.
+  Each came back once, and was cleaned up once, afterward. Messages with no fields work too.
+- A change that sleeps past its task's deadline still amends each message once. The compiler refuses a
+  change that calls the same `Joins`, a `tasks.isolated` that could leave one half amended by a panic,
+  and a key with an `==` of its own.
+- Forty rushes of 200,000 messages, each in a new mailbox, that were fired or withdrawn down to a
+  scattered few or none. They peaked at 113 MB at most, against 65 MB for one rush. Eight million looks,
+  amendments and withdrawals of absent keys kept no memory.
+- Programs that don't amend, with keys and without, give the same totals as at 4506c29, and run as
+  fast, within this machine's noise.
