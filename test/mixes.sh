@@ -1,0 +1,158 @@
+#!/bin/sh
+# Releases one order system, which makes every call, with many mixes of message, key, mailbox and
+# label. Each number stands for a mix, and any that are given as arguments replace the usual ones.
+set -eu
+
+# Each line has a type and then its values. No two tables' lengths have a common factor, nor has any
+# with the three shapes of message, so every mix has a number.
+keys='linux | mac | windows; :mac; :linux
+Text; "A"; "B"
+Bool; true; false
+Int?; 7; none
+a | b | c | d | e | f | g | h | i | j; :g; :a
+Int; 1; 2
+(Text, Int); ("A", 1); ("A", 2)
+Site; Site { town: "York", floor: 1 }; Site { town: "York", floor: 2 }
+guest | member(Int) | firm(Text); :guest; :firm("A")
+u8; 0; 255
+[u8;16]; [0;16]; [1;16]
+Text?; none; "A"
+left | right; :left; :right'
+
+mailboxes='payments | parcels | couriers; :payments; :parcels; :couriers
+Int; 0; 1; 2
+Text; "payments"; "parcels"; "couriers"
+desk | depot(Int); :desk; :depot(1); :depot(2)
+p | q | r | s | t | u; :p; :q; :r'
+
+labels='Text; "ship"
+ship | restock; :ship
+Int; 0
+Site; Site { town: "Leeds", floor: 0 }'
+
+record='
+data Event { to: Inbox, order: Order?, amount: Int = 0 }
+
+Event is Message {
+  fn mailbox(self) -> Inbox { @to }
+  fn match_key(self) -> Order? { @order }
+}
+
+fn payment(take order: Order) -> Event { Event { to: payments, order: some(order) } }
+fn parcel(take order: Order) -> Event { Event { to: parcels, order: some(order) } }
+fn courier() -> Event { Event { to: couriers, order: none } }
+fn change(edit event: Event) { event.amount = 90 }
+'
+
+# Takes any further cases, and their arms in `mailbox` and in `match_key`.
+variant() {
+  cat <<END
+data Payment { order: Order, cents: Int = 80 }
+data Parcel { order: Order, address: Text = "Leeds", weight: F64 = 1.5 }
+type Event = payment(Payment) | parcel(Parcel) | courier(Text) ${1:-}
+
+Event is Message {
+  fn mailbox(self) -> Inbox {
+    match self {
+      :payment(_) => payments
+      :parcel(_) => parcels
+      :courier(_) => couriers
+      ${2:-}
+    }
+  }
+
+  fn match_key(self) -> Order? {
+    match self {
+      :payment(paid) => some(paid.order)
+      :parcel(packed) => some(packed.order)
+      :courier(_) => none
+      ${3:-}
+    }
+  }
+}
+
+fn payment(take order: Order) -> Event { :payment(Payment { order }) }
+fn parcel(take order: Order) -> Event { :parcel(Parcel { order }) }
+fn courier() -> Event { :courier("Al") }
+fn change(edit event: Event) { if edit event is :parcel(packed) { packed.address = "York" } }
+END
+}
+
+message() {
+  case $((mix % 3)) in
+    0) echo "$record" ;;
+    1) variant ;;
+    2) variant '| refund(Order, List<Int>) | recall(Order) | audit(Map<Text, F64>) | tick' \
+      ':refund(_, _) | :audit(_) => payments; :recall(_) => parcels; :tick => couriers' \
+      ':refund(order, _) | :recall(order) => some(order); :audit(_) | :tick => none' ;;
+  esac
+}
+
+# Takes a table, and names for the type and the values in this mix's line of it.
+declare_from() {
+  echo "$1" | awk -F '; ' -v mix="$mix" -v names="$2" '
+    { lines[NR - 1] = $0 }
+    END {
+      $0 = lines[mix % NR]
+      split(names, name, " ")
+      print "type " name[1] " = " $1
+      for (i = 2; i <= NF; i++) print "const " name[i] ": " name[1] " = " $i
+    }
+  '
+}
+
+program() {
+  cat <<END
+import local/joins { Joins, KeyedReaction, Message, Reaction }
+
+data Site { town: Text, floor: Int }
+$(declare_from "$keys" 'Order first second')
+$(declare_from "$mailboxes" 'Inbox payments parcels couriers')
+$(declare_from "$labels" 'Label label')
+$(message)
+
+fn main() {
+  var orders = Joins<Label, Event>.with_keys([
+    KeyedReaction { label, mailboxes: [:matched(payments), :matched(parcels), :unmatched(couriers)] },
+  ])
+
+  for event in [payment(first), parcel(second), courier(), parcel(first), courier()] {
+    Console.print("{orders.send(event)?.messages.size else 0}")
+  }
+
+  Console.print("{orders.amend(parcels, second, change)} {orders.amend(parcels, first, change)}")
+  Console.print("{orders.waiting_count(payments)} {orders.waiting(couriers).size}")
+  Console.print("{orders.waiting_count_with_key(parcels, first)}")
+  Console.print("{orders.waiting_with_key(parcels, second).size}")
+  Console.print("{orders.withdraw(second).size}")
+  Console.print("{orders.into_waiting().size}")
+
+  var unmatched = Joins<Label, Event>.new([Reaction { label, mailboxes: [parcels] }])
+  Console.print("{unmatched.send(parcel(first))?.messages.size else 0}")
+}
+END
+}
+
+fail_mix() {
+  printf '%s\n' "$(program)" "mix $mix $1" >&2
+  exit 1
+}
+
+package=$PWD
+project=$(mktemp -d)
+trap 'rm -rf "$project"' EXIT
+cd "$project"
+
+stet new . tool empty
+stet add "$package" local/joins
+
+for mix in ${*:-$(seq 0 12)}; do
+  program > src/main.stet
+  stet release || fail_mix "can't be released"
+  [ "$(out/main | tr -d ' \n')" = 00030100101111 ] || fail_mix "gives the wrong answers"
+
+  # A proof that's searched for again may be missed for some mix that isn't tried here.
+  if stet prove -v 2>&1 | grep '^deps/local.joins/.*proved'; then
+    fail_mix "asks for no proof, but has to prove the package's claims"
+  fi
+done
