@@ -32,6 +32,9 @@
     first was, in lists, firings, the turns of complete keys and withdrawals.
 11. An amendment's change is made once to each of the key's messages that are waiting in the mailbox,
     and to no other message.
+12. An ordinary program can be released with no proof of its own, whatever its types. So a function
+    with a `proved require` is `internal`, and never `pub`, even in a private module. Otherwise every
+    release that reached it would have to prove the package's claims again.
 
 ## Other rules that a user would notice
 - Every value of the mailbox type is a mailbox, so a send is never refused. A message whose mailbox

@@ -44,7 +44,7 @@ pub fn Lines.first(self, at: Int) -> read K? {
 }
 
 // Puts a key that has just become complete in a reaction's line.
-pub fn Lines.join(edit self, at: Int, key: K, turn: Int, matched: Set<Mailbox>) {
+internal fn Lines.join(edit self, at: Int, key: K, turn: Int, matched: Set<Mailbox>) {
   proved require @turn(at, key) is none and every other: K { @turn(at, other) != turn }
   claim every each: Int {
     every other: K {
@@ -83,7 +83,7 @@ pub fn Lines.join(edit self, at: Int, key: K, turn: Int, matched: Set<Mailbox>) 
 // Call this when a key's oldest message has left a mailbox, with the serial of its oldest there
 // now. The key moves back in each line that was counting on that message, or leaves if there's no
 // other.
-pub fn Lines.update(edit self, mailbox: Mailbox, key: K, oldest: Int?) {
+internal fn Lines.update(edit self, mailbox: Mailbox, key: K, oldest: Int?) {
   proved require every at: Int {
     if oldest is not none and @watches(at, mailbox, key) {
       every other: K { other == key or @turn(at, other) != oldest }

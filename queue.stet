@@ -31,7 +31,7 @@ pub fn Queue.new() -> Queue<M> {
   Queue { plain: Deque(), numbered: SortedMap.new(), serials: ShrinkingMap.new() }
 }
 
-pub fn Queue.push(edit self, take message: M, edit next_serial: Int) {
+internal fn Queue.push(edit self, take message: M, edit next_serial: Int) {
   proved require @is_below(next_serial)
   spec sent = old message
 
@@ -59,7 +59,7 @@ pub fn Queue.push(edit self, take message: M, edit next_serial: Int) {
   next_serial += 1
 }
 
-pub fn Queue.take_oldest(edit self) -> M {
+internal fn Queue.take_oldest(edit self) -> M {
   proved require @items().size > 0
   claim identical([result] + @items(), (old self).items())
   claim @follows_removal(old self, result)

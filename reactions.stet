@@ -134,7 +134,7 @@ pub fn ReactionTable.naming(self, mailbox: Mailbox) -> [Int] {
   if @positions.get(mailbox) is some(positions) { positions } else { [] }
 }
 
-pub fn ReactionTable.reaction_at(self, at: Int) -> read Reaction<Label, Mailbox> {
+internal fn ReactionTable.reaction_at(self, at: Int) -> read Reaction<Label, Mailbox> {
   proved require 0 <= at < @declared().size
   claim identical(result, @declared()[at])
 
@@ -142,7 +142,7 @@ pub fn ReactionTable.reaction_at(self, at: Int) -> read Reaction<Label, Mailbox>
 }
 
 // Returns the mailboxes that a reaction marks as matched, in the order that it names them.
-pub fn ReactionTable.matched_at(self, at: Int) -> read Set<Mailbox> {
+internal fn ReactionTable.matched_at(self, at: Int) -> read Set<Mailbox> {
   proved require 0 <= at < @declared().size
   claim identical(result, @matched_in(at))
 

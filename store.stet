@@ -101,7 +101,7 @@ pub fn Store.add(edit self, take message: M) -> Bool {
 }
 
 // Takes a mailbox's oldest message with the wanted key, or if that's none, its oldest of all.
-pub fn Store.take_oldest(edit self, mailbox: M.Mailbox, wanted: M.MatchKey?) -> M {
+internal fn Store.take_oldest(edit self, mailbox: M.Mailbox, wanted: M.MatchKey?) -> M {
   proved require if wanted is some(key) {
     @oldest(mailbox, key) is not none
   } else {
