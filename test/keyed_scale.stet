@@ -89,7 +89,7 @@ fn refunds_beside_many_reactions() {
 // Three keys fill it at once, each in an order of its own.
 fn wide_reaction() {
   as_named = List.filled_by(200_000, n => n)
-  var post = Post.with_keys([Rule { label: 0, mailboxes: as_named.map(to => Marked.matched(to)) }])
+  var post = Post.with_keys([all_matched(as_named)])
   var shuffled = copy as_named, rng = random.new(1)
   rng.shuffle(edit shuffled)
   orders = [as_named, as_named.reversed(), shuffled]
@@ -141,6 +141,25 @@ fn rushes() {
     letters = List.filled_by(20_000, n => Letter { to, key: to * 20_000 + n })
     must_queue(edit post, letters)
     for n in 1..20_000 { must_withdraw(edit post, to * 20_000 + n, [letters[n]]) }
+  }
+}
+
+fn all_matched(mailboxes: [Int]) -> Rule {
+  Rule { label: 0, mailboxes: mailboxes.map(to => Marked.matched(to)) }
+}
+
+// Each key fires a reaction of this width, and has one letter left over.
+fn left_over_from_firings(width: Size, keys: Size) {
+  mailboxes = List.filled_by(width, to => to)
+  var post = Post.with_keys([all_matched(mailboxes)])
+  for key in 0..keys {
+    letters = mailboxes.map(to => Letter { to, key })
+    must_queue(edit post, letters[..1] + letters[..width - 1])
+    must_fire(edit post, letters[width - 1], letters)
+  }
+
+  if post.waiting_count(0) != keys or mailboxes.sum(to => post.waiting_count(to)) != keys {
+    panic("the wrong letters were left over")
   }
 }
 
@@ -226,6 +245,8 @@ fn main() {
   timed("10 million keys withdrawn, in 1 MB", 1, withdrawn_behind_one_that_stays)
   timed("1 million keys fired, in 1 MB", 1, fired_behind_one_that_stays)
   timed("50 rushes of 20,000 keys, in the 30 MB that one needs", 30, rushes)
+  timed("20,000 left by 500 mailboxes, in 30 MB", 30, () => left_over_from_firings(500, 20_000))
+  timed("200,000 left by 20 mailboxes, in 130 MB", 130, () => left_over_from_firings(20, 200_000))
   timed("500,000 orders shipped, among a million other keys", 3000, crowded)
   timed("350,000 orders moved in line by refunds", 3000, refunds_reorder_the_line)
   timed("1 million refunds, beside 40,000 reactions", 3000, refunds_beside_many_reactions)
