@@ -231,6 +231,45 @@ fn misfiled_behind_one_that_stays() {
   must_ship(edit post, -1)
 }
 
+type Exit = by_key | as_oldest | misfiled
+
+// Each key keeps a letter in mailbox 0, while it fills the others and then leaves them. With lines,
+// each of those also makes it complete for a reaction that never fires.
+fn pass_through(width: Size, exit: Exit, has_lines: Bool) {
+  var rules = List<Rule>()
+  for to in 1..width {
+    taken = if exit is :by_key { Marked.matched(to) } else { Marked.unmatched(to) }
+    rules.push(Rule { label: 0, mailboxes: [taken, :unmatched(-to)] })
+    if has_lines {
+      rules.push(Rule { label: 1, mailboxes: [:matched(0), :matched(to), :unmatched(width)] })
+    }
+  }
+
+  var post = Post.with_keys(rules)
+  for key in 0..4000 {
+    must_queue(edit post, List.filled_by(width, to => Letter { to, key }))
+    for to in 1..width {
+      if exit is :misfiled {
+        if misfile_half(edit post, to, key) != 1 { panic("{key} wasn't handed back") }
+      } else {
+        taker = Letter { to: -to, key: none }
+        must_fire(edit post, taker, [Letter { to, key }, taker])
+      }
+    }
+  }
+}
+
+// The same letters are waiting at the end of each run, so one limit has to do for them all.
+fn same_room_whatever_came_before() {
+  for has_lines in [false, true] {
+    for exit in Exit.all {
+      timed("4,000 keys leave {exit}, lines {has_lines}, in 2 MB", 2, () => {
+        for width in [1, 2, 4, 5, 9, 20, 65, 150] { pass_through(Size(width), exit, has_lines) }
+      })
+    }
+  }
+}
+
 fn timed<E: Copy>(name: Str, megabytes: Int, run: concurrent fn() fails E)
     fails E | tasks.StopReport {
   start = Clock.monotonic()
@@ -254,4 +293,5 @@ fn main() {
   timed("500,000 orders redirected and shipped", 3000, redirected_newest_first)
   timed("1 million parcels with one key amended, and half misfiled", 3000, misfiled_from_one_key)
   timed("1 million keys misfiled, in 1 MB", 1, misfiled_behind_one_that_stays)
+  same_room_whatever_came_before()
 }
