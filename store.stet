@@ -7,12 +7,13 @@ import ./joins {
   Message, addressed_to, are_grouped, is_amended, takes_oldest, with_key, without_key,
 }
 import ./queue { Queue, messages_of }
+import ./set_map { SetMap }
 import ./shrinking_map { ShrinkingMap }
 
 pub type Store<M: Message> {
   queues: ShrinkingMap<M.Mailbox, Queue<M>>,
   // The mailboxes that each key has messages in.
-  holders: ShrinkingMap<M.MatchKey, Set<M.Mailbox>>,
+  holders: SetMap<M.MatchKey, M.Mailbox>,
   next_serial: Int,
 }
   // Every message is in its own mailbox.
@@ -24,19 +25,17 @@ pub type Store<M: Message> {
   claim every _, queue in @queues.entries { queue.is_below(@next_serial) }
   claim are_apart(@queues)
 
-  // `holders` has just the mailboxes that hold each key, and keeps nothing for a key that has gone.
+  // `holders` has just the mailboxes that hold each key.
   claim every key: M.MatchKey {
     every mailbox: M.Mailbox {
-      is_holder(@holders, key, mailbox) == (serials_in(@queues, mailbox, key).size > 0)
+      @holders.has(key, mailbox) == (serials_in(@queues, mailbox, key).size > 0)
     }
   }
-
-  claim every _, mailboxes in @holders.entries { mailboxes.size > 0 }
 
 pub fn Store.new() -> Store<M> {
   claim every mailbox: M.Mailbox { result.messages_in(mailbox).size == 0 }
 
-  Store { queues: ShrinkingMap.new(), holders: ShrinkingMap.new(), next_serial: 0 }
+  Store { queues: ShrinkingMap.new(), holders: SetMap.new(), next_serial: 0 }
 }
 
 // Returns whether the message is the only one in its mailbox, or the only one there with its key.
@@ -82,7 +81,7 @@ pub fn Store.add(edit self, take message: M) -> Bool {
   mailbox = message.mailbox()
   edit queue = @queues.entries.get_or_insert_by(mailbox, () => Queue.new())
   is_first = if message.match_key() is some(key) {
-    @holders.entries.get_or_insert(key, Set()).add(mailbox)
+    @holders.add(key, mailbox)
   } else {
     queue.count() == 0
   }
@@ -127,32 +126,10 @@ internal fn Store.take_oldest(edit self, mailbox: M.Mailbox, wanted: M.MatchKey?
 
   proof if message.match_key() is some(key) { before.serials_rise(key) }
   if message.match_key() is some(key) and queue.oldest_serial(key) is none {
-    remove_holder(edit @holders, key, mailbox)
+    @holders.remove(key, mailbox)
   }
 
   message
-}
-
-fn remove_holder<K: Key + Copy + Owned, Mailbox: Key + Copy + Owned>(
-  edit holders: ShrinkingMap<K, Set<Mailbox>>,
-  key: K,
-  mailbox: Mailbox,
-) {
-  proved require is_holder(holders, key, mailbox)
-  claim if every _, mailboxes in (old holders).entries { mailboxes.size > 0 } {
-    every _, mailboxes in holders.entries { mailboxes.size > 0 }
-  }
-
-  claim every each: K {
-    every other: Mailbox {
-      is_holder(holders, each, other)
-        == (is_holder(old holders, each, other) and (each != key or other != mailbox))
-    }
-  }
-
-  edit mailboxes = holders.entries.get(key) else panic("a mailbox held the key")
-  mailboxes.swap_remove(mailbox)
-  if mailboxes.is_empty() { _ = holders.remove(key) }
 }
 
 // Returns all of a key's messages with their serials, in the order that they were added.
@@ -176,7 +153,7 @@ pub fn Store.withdraw(edit self, key: M.MatchKey) -> List<Entry<Int, M>> {
   }
 
   var withdrawn = List<Entry<Int, M>>()
-  mailboxes = @holders.remove(key) else Set()
+  mailboxes = @holders.remove_all(key)
   for mailbox in mailboxes {
     invariant every each: M.Mailbox {
       if mailboxes.has(each) and not _rest.has(each) {
@@ -287,7 +264,7 @@ pub fn Store.amend(edit self, mailbox: M.Mailbox, key: M.MatchKey, change: fn(ed
   proof queue.serials_rise(key)
   misfiled = queue.amend(mailbox, key, change)
   if not misfiled.is_empty() and queue.oldest_serial(key) is none {
-    remove_holder(edit @holders, key, mailbox)
+    @holders.remove(key, mailbox)
     if queue.count() == 0 { _ = @queues.remove(mailbox) }
   }
 
@@ -484,12 +461,4 @@ spec fn are_apart<M: Message>(queues: ShrinkingMap<M.Mailbox, Queue<M>>) -> Bool
       }
     }
   }
-}
-
-spec fn is_holder<K: Key + Copy + Owned, Mailbox: Key + Owned>(
-  holders: ShrinkingMap<K, Set<Mailbox>>,
-  key: K,
-  mailbox: Mailbox,
-) -> Bool {
-  holders.entries.get(key) is some(mailboxes) and mailboxes.has(mailbox)
 }
