@@ -25,7 +25,8 @@
 7. A withdrawal returns all of a key's waiting messages in the order that they were sent. The others
    keep their order, and nothing fires.
 8. No send, withdrawal, amendment or look at one key searches through other keys' messages, and
-   memory follows what's waiting, and not how many keys have come and gone.
+   memory follows what's waiting, and not how many keys have come and gone, or the mailboxes and
+   lines that a key has left.
 9. A program that uses no keys compiles unchanged. So `Reaction` gains no field and `BadReaction` no
    case, since a pattern that lists them all would stop compiling.
 10. A new address or amount never costs an order its place. An amended message counts as sent when it

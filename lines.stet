@@ -5,14 +5,14 @@
 
 import sorted { SortedMap }
 import ./serials { file_under }
+import ./set_map { SetMap }
 import ./shrinking_map { ShrinkingMap }
 
 pub type Lines<K: Key + Copy + Owned, Mailbox: Key + Copy + Owned> {
-  lines: Map<Int, Line<K>>,  // By the reaction's position.
+  lines: Map<Int, Line<K, Mailbox>>,  // By the reaction's position.
   // The reactions that are counting on a key's oldest message in a mailbox. Taking that message
-  // then costs nothing for any other. One whose line the key has left is dropped when it's next
-  // met.
-  watchers: Map<Mailbox, ShrinkingMap<K, Set<Int>>>,
+  // then costs nothing for any other. Nothing is kept for a line that the key has left.
+  watchers: Map<Mailbox, SetMap<K, Int>>,
 }
   claim every at: Int {
     every key: K {
@@ -63,7 +63,7 @@ internal fn Lines.join(edit self, at: Int, key: K, turn: Int, matched: Set<Mailb
     }
   }
 
-  @lines.get_or_insert_by(at, () => Line.new()).put(key, turn)
+  @lines.get_or_insert_by(at, () => Line.new(matched)).put(key, turn)
   for mailbox in matched {
     invariant every each: Int {
       every other: K {
@@ -75,8 +75,7 @@ internal fn Lines.join(edit self, at: Int, key: K, turn: Int, matched: Set<Mailb
       }
     }
 
-    edit by_key = @watchers.get_or_insert_by(mailbox, () => ShrinkingMap.new())
-    by_key.entries.get_or_insert(key, Set()).add(at)
+    _ = @watchers.get_or_insert_by(mailbox, () => SetMap.new()).add(key, at)
   }
 }
 
@@ -92,9 +91,20 @@ internal fn Lines.update(edit self, mailbox: Mailbox, key: K, oldest: Int?) {
 
   claim @follows_update(old self, mailbox, key, oldest)
 
-  edit by_key = @watchers.get(mailbox) else return
-  watchers = by_key.remove(key) else return
-  var remaining = Set<Int>()
+  if oldest is some(serial) { @move_back(mailbox, key, serial) } else { @leave(mailbox, key) }
+}
+
+fn Lines.move_back(edit self, mailbox: Mailbox, key: K, oldest: Int) {
+  proved require every at: Int {
+    if @watches(at, mailbox, key) {
+      every other: K { other == key or @turn(at, other) != oldest }
+    }
+  }
+
+  claim @follows_update(old self, mailbox, key, oldest)
+
+  by_key = @watchers.get(mailbox) else return
+  watchers = by_key.get(key) else return
   for at in watchers {
     invariant every each: Int { @lines.has(each) == (old @lines).has(each) }
     invariant every each: Int {
@@ -108,27 +118,78 @@ internal fn Lines.update(edit self, mailbox: Mailbox, key: K, oldest: Int?) {
       }
     }
 
+    edit line = @lines.get(at) else panic("a watcher has a line")
+    line.move_back(key, oldest)
+  }
+}
+
+// Takes a key out of each line that's watching a mailbox.
+fn Lines.leave(edit self, mailbox: Mailbox, key: K) {
+  claim @follows_update(old self, mailbox, key, none)
+
+  edit by_key = @watchers.get(mailbox) else return
+  watchers = by_key.remove_all(key)
+  for at in watchers {
+    invariant every each: Int { @lines.has(each) == (old @lines).has(each) }
     invariant every each: Int {
-      remaining.has(each)
-        == (watchers.has(each) and not _rest.has(each) and turn_in(@lines, each, key) is not none)
+      every other: K {
+        turn_in(@lines, each, other)
+          == if other == key and watchers.has(each) and not _rest.has(each) {
+            none
+          } else {
+            (old self).turn(each, other)
+          }
+      }
+    }
+
+    invariant every each: Int {
+      every other: K {
+        every watched: Mailbox {
+          if other != key or not watchers.has(each) {
+            is_watcher(@watchers, each, watched, other) == (old self).watches(each, watched, other)
+          } else if is_watcher(@watchers, each, watched, other) {
+            (old self).watches(each, watched, other) and watched != mailbox
+          }
+        }
+      }
     }
 
     edit line = @lines.get(at) else panic("a watcher has a line")
-    if line.move_back(key, oldest) { remaining.add(at) }
+    _ = line.remove(key)
+    stop_watching(edit @watchers, at, key, line.matched, mailbox)
   }
-
-  if not remaining.is_empty() { by_key.entries[key] = remaining }
 }
 
-type Line<K: Key + Copy + Owned> { turns: ShrinkingMap<K, Int>, order: SortedMap<Int, K> }
+// Stops a reaction from watching a key in its other mailboxes. It costs no more than joining did.
+fn stop_watching<K: Key + Copy + Owned, Mailbox: Key + Copy + Owned>(
+  edit watchers: Map<Mailbox, SetMap<K, Int>>,
+  at: Int,
+  key: K,
+  matched: Set<Mailbox>,
+  emptied: Mailbox,
+) {
+  claim loses_only(old watchers, watchers, at, key)
+
+  for mailbox in matched {
+    invariant loses_only(old watchers, watchers, at, key)
+
+    if mailbox != emptied and edit watchers.get(mailbox) is some(by_key) { by_key.remove(key, at) }
+  }
+}
+
+type Line<K: Key + Copy + Owned, Mailbox: Key + Copy + Owned> {
+  turns: ShrinkingMap<K, Int>,
+  order: SortedMap<Int, K>,
+  matched: Set<Mailbox>,  // A copy, since a send may not read a reaction that it doesn't examine.
+}
   claim @order.is_valid() and @order.size == @turns.entries.size
   claim every key, turn in @turns.entries { @order.value_of(turn) == key }
   claim every entry in @order.entries() { @turns.entries.get(entry.value) == entry.key }
 
-fn Line.new() -> Line<K> {
+fn Line.new(take matched: Set<Mailbox>) -> Line<K, Mailbox> {
   claim every key: K { result.turn(key) is none }
 
-  Line { turns: ShrinkingMap.new(), order: SortedMap.new() }
+  Line { turns: ShrinkingMap.new(), order: SortedMap.new(), matched }
 }
 
 fn Line.first(self) -> read K? {
@@ -167,18 +228,15 @@ fn Line.remove(edit self, key: K) -> Int? {
   turn
 }
 
-// Returns whether the key is still in line.
-fn Line.move_back(edit self, key: K, oldest: Int?) -> Bool {
-  proved require oldest is none or every other: K { other == key or @turn(other) != oldest }
-  claim result == (@turn(key) is not none)
+fn Line.move_back(edit self, key: K, oldest: Int) {
+  proved require every other: K { other == key or @turn(other) != oldest }
   claim every other: K {
     @turn(other)
       == if other == key { moved((old self).turn(key), oldest) } else { (old self).turn(other) }
   }
 
-  turn = @remove(key) else return false
-  @put(key, max(turn, oldest else return false))
-  true
+  turn = @remove(key) else return
+  @put(key, max(turn, oldest))
 }
 
 // The claims above are written in terms of these definitions, which are never compiled.
@@ -222,9 +280,11 @@ pub spec fn Lines.follows_update(
     and every at: Int {
       every other: K {
         every watched: Mailbox {
-          @watches(at, watched, other)
-            == (before.watches(at, watched, other)
-              and (other != key or watched != mailbox or @turn(at, key) is not none))
+          if other != key or @turn(at, key) is not none {
+            @watches(at, watched, other) == before.watches(at, watched, other)
+          } else if @watches(at, watched, other) {
+            before.watches(at, watched, other) and (watched != mailbox or oldest is not none)
+          }
         }
       }
     }
@@ -237,15 +297,36 @@ pub spec fn moved(turn: Int?, oldest: Int?) -> Int? {
 
 spec fn Line.turn(self, key: K) -> Int? { @turns.entries.get(key) }
 
-spec fn turn_in<K: Key + Copy + Owned>(lines: Map<Int, Line<K>>, at: Int, key: K) -> Int? {
+spec fn turn_in<K: Key + Copy + Owned, Mailbox: Key + Copy + Owned>(
+  lines: Map<Int, Line<K, Mailbox>>,
+  at: Int,
+  key: K,
+) -> Int? {
   if lines.get(at) is some(line) { line.turn(key) } else { none }
 }
 
+// Whether nothing new is watched, and only one reaction may have stopped watching, for one key.
+spec fn loses_only<K: Key + Copy + Owned, Mailbox: Key + Copy + Owned>(
+  before: Map<Mailbox, SetMap<K, Int>>,
+  after: Map<Mailbox, SetMap<K, Int>>,
+  at: Int,
+  key: K,
+) -> Bool {
+  every each: Int {
+    every other: K {
+      every mailbox: Mailbox {
+        is_watcher(after, each, mailbox, other) == is_watcher(before, each, mailbox, other)
+          or (each == at and other == key and not is_watcher(after, each, mailbox, other))
+      }
+    }
+  }
+}
+
 spec fn is_watcher<K: Key + Copy + Owned, Mailbox: Key + Copy + Owned>(
-  watchers: Map<Mailbox, ShrinkingMap<K, Set<Int>>>,
+  watchers: Map<Mailbox, SetMap<K, Int>>,
   at: Int,
   mailbox: Mailbox,
   key: K,
 ) -> Bool {
-  watchers.get(mailbox) is some(by_key) and by_key.entries.get(key) is some(found) and found.has(at)
+  watchers.get(mailbox) is some(by_key) and by_key.has(key, at)
 }

@@ -34,5 +34,16 @@ test "a key leaves when a matched mailbox runs out, and nothing is kept once the
   expect lines.first(0) == 'B'
 
   for mailbox in "pq".chars { lines.update(mailbox, 'B', none) }
-  expect lines.first(0) is none and lines.watchers.all((_, by_key) => by_key.entries.is_empty())
+  expect lines.first(0) is none
+  for key in "AB".chars {
+    expect lines.watchers.all((_, by_key) => by_key.get(key) is none)
+  }
+}
+
+test "a line that a key leaves stops watching its other mailboxes, and other lines carry on" {
+  var lines = two_in_line()
+  lines.join(1, 'A', 30, Set.of("pr".char_list()))
+  lines.update('q', 'A', none)
+  expect lines.watchers['p'].get('A') == Set.of([1]) and lines.first(1) == 'A'
+  expect lines.watchers['p'].get('B') == Set.of([0])
 }

@@ -217,8 +217,8 @@ fn take_serial<K: Key + Copy + Owned>(edit index: ShrinkingMap<K, Deque<Int>>, k
   claim every _, serials in index.entries { serials.size > 0 }
 
   edit serials = index.entries.get(key) else panic("a waiting message's key is in the index")
-  serial = serials.pop_front() else panic("a key in the index has a message")
-  if serials.is_empty() { _ = index.remove(key) }
+  serial = serials.first() else panic("a key in the index has a message")
+  if serials.size == 1 { _ = index.remove(key) } else { serials.pop_front() }
   serial
 }
 

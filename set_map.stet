@@ -3,7 +3,7 @@
 import ./shrinking_map { ShrinkingMap }
 
 // It's far lower than a ShrinkingMap's, since there may be a set for every message that's waiting.
-const least_to_shrink = 5
+const least_to_shrink = 8
 
 pub type SetMap<K: Key + Copy + Owned, V: Key + Copy + Owned> { sets: ShrinkingMap<K, Members<V>> }
   claim every _, members in @sets.entries { members.set.size > 0 }
@@ -21,6 +21,12 @@ pub fn SetMap.new() -> SetMap<K, V> {
   SetMap { sets: ShrinkingMap.new() }
 }
 
+pub fn SetMap.get(self, key: K) -> read Set<V>? {
+  claim every value: V { @has(key, value) == (result is some(set) and set.has(value)) }
+
+  (try @sets.entries.get(key)).set
+}
+
 // Returns whether the value is new to the key's set.
 pub fn SetMap.add(edit self, key: K, value: V) -> Bool {
   claim result == not (old self).has(key, value)
@@ -30,7 +36,7 @@ pub fn SetMap.add(edit self, key: K, value: V) -> Bool {
     }
   }
 
-  @sets.entries.get_or_insert(key, Members { set: Set(), peak: 0 }).set.add(value)
+  @sets.entries.get_or_insert_by(key, () => Members { set: Set(), peak: 0 }).set.add(value)
 }
 
 // A set shrinks once three quarters of its members have gone, so the cost per removal is constant.
@@ -42,11 +48,14 @@ pub fn SetMap.remove(edit self, key: K, value: V) {
   }
 
   edit members = @sets.entries.get(key) else return
+  if members.set.size == 1 {
+    if members.set.key_at(0) == value { _ = @sets.remove(key) }
+    return
+  }
+
   members.peak = max(members.peak, members.set.size)
   members.set.swap_remove(value)
-  if members.set.is_empty() {
-    _ = @sets.remove(key)
-  } else if members.peak >= least_to_shrink and members.set.size <= members.peak / 4 {
+  if members.peak >= least_to_shrink and members.set.size <= members.peak / 4 {
     members.set.shrink_to_fit()
     members.peak = members.set.size
   }

@@ -13,7 +13,7 @@ test "a key goes with its last member, and removing what isn't there does nothin
   expect sets.add('A', 1)
   sets.remove('A', 2)
   sets.remove('B', 1)
-  expect not sets.add('A', 1)
+  expect sets.get('A') == Set.of([1]) and sets.get('B') is none
 
   sets.remove('A', 1)
   expect sets.sets.entries.is_empty() and sets.remove_all('A').is_empty()

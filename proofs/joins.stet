@@ -117,9 +117,11 @@ spec fn has_left<M: Message>(
     and (every at: Int {
       every other: M.MatchKey {
         every mailbox: M.Mailbox {
-          after.watches(at, mailbox, other)
-            == (before.watches(at, mailbox, other)
-              and (other != key or addressed_to(messages, mailbox).size == 0))
+          if other != key {
+            after.watches(at, mailbox, other) == before.watches(at, mailbox, other)
+          } else if after.watches(at, mailbox, key) {
+            before.watches(at, mailbox, key) and addressed_to(messages, mailbox).size == 0
+          }
         }
       }
     })
