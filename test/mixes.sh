@@ -1,7 +1,15 @@
 #!/bin/sh
 # Releases one order system, which makes every call, with many mixes of message, key, mailbox and
 # label. Each number stands for a mix, and any that are given as arguments replace the usual ones.
+#
+# With --claim first, the program has a claim of its own, so stet proves the package's claims too.
 set -eu
+
+claim=
+if [ "${1:-}" = --claim ]; then
+  claim='claim first != second'
+  shift
+fi
 
 # Each line has a type and then its values. No two tables' lengths have a common factor, nor has any
 # with the three shapes of message, so every mix has a number.
@@ -110,6 +118,7 @@ $(declare_from "$keys" 'Order first second')
 $(declare_from "$mailboxes" 'Inbox payments parcels couriers')
 $(declare_from "$labels" 'Label label')
 $(message)
+$claim
 
 fn main() {
   var orders = Joins<Label, Event>.with_keys([
@@ -152,7 +161,7 @@ for mix in ${*:-$(seq 0 12)}; do
   [ "$(out/main | tr -d ' \n')" = 00030100101111 ] || fail_mix "gives the wrong answers"
 
   # A proof that's searched for again may be missed for some mix that isn't tried here.
-  if stet prove -v 2>&1 | grep '^deps/local.joins/.*proved'; then
+  if [ -z "$claim" ] && stet prove -v 2>&1 | grep '^deps/local.joins/.*proved'; then
     fail_mix "asks for no proof, but has to prove the package's claims"
   fi
 done

@@ -30,5 +30,6 @@ for number in 1 2 3; do
   fi
 done
 
-# A user's project proves the package's claims again for its own types, without proofs/found.
+# A project with any claim proves the package's again for its own types, without proofs/found.
+echo 'claim Inbox.parcels != Inbox.couriers' >> src/main.stet
 stet prove --thorough
