@@ -295,8 +295,14 @@ fn first_ready<Label: Owned, M: Message>(
     invariant are_in_range(bookmarks, table.declared())
     invariant every earlier in positions[..done] { not can_fire(table, store, earlier) }
 
+    prove every earlier in 0..at {
+      if table.declared()[earlier].mailboxes.has(filled) { positions[..done].has(earlier) }
+    }
+
+    proof line_shows_keys(table, store, lines, at)
     if not table.matched_at(at).is_empty() and lines.first(at) is none { continue }
     mailboxes = table.reaction_at(at).mailboxes
+    prove can_fire(table, store, at) == have_messages(store, mailboxes)
     edit bookmark = bookmarks.get(at) else panic("each reaction has a bookmark")
     bookmark = search_for_empty(store, mailboxes, bookmark, filled) else return at
   }
@@ -570,14 +576,18 @@ pub spec fn Joins.goes_first(self, sent: M, at: Int, key: M.MatchKey) -> Bool {
   require 0 <= at < @declared().size
 
   @is_complete_with(sent, at, key) and every other: M.MatchKey {
-    if other != key and @is_complete_with(sent, at, other) {
-      any late in @matched_in(at) {
-        every mailbox in @matched_in(at) {
-          @store.oldest_with(sent, mailbox, key) is some(ours)
-            and @store.oldest_with(sent, late, other) is some(theirs)
-            and ours < theirs
-        }
-      }
+    if other != key and @is_complete_with(sent, at, other) { @goes_before(sent, at, key, other) }
+  }
+}
+
+spec fn Joins.goes_before(self, sent: M, at: Int, key: M.MatchKey, other: M.MatchKey) -> Bool {
+  require 0 <= at < @declared().size
+
+  any late in @matched_in(at) {
+    every mailbox in @matched_in(at) {
+      @store.oldest_with(sent, mailbox, key) is some(ours)
+        and @store.oldest_with(sent, late, other) is some(theirs)
+        and ours < theirs
     }
   }
 }

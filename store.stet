@@ -129,6 +129,17 @@ internal fn Store.take_oldest(edit self, mailbox: M.Mailbox, wanted: M.MatchKey?
     @holders.remove(key, mailbox)
   }
 
+  prove if message.match_key() is some(key) {
+    serials_in(old @queues, mailbox, key).size > 0
+      and serials_in(@queues, mailbox, key) == serials_in(old @queues, mailbox, key)[1..]
+  }
+
+  proof changes_one_queue(old @queues, @queues, mailbox, message.match_key())
+  proof fewer_stay_apart(old @queues, @queues, mailbox, message.match_key())
+  proof {
+    (old self).holders_follow(@queues, @holders, mailbox, message.match_key())
+  }
+
   message
 }
 
@@ -189,6 +200,13 @@ pub fn Store.withdraw(edit self, key: M.MatchKey) -> List<Entry<Int, M>> {
     (old self).describes_key(each, key)
   }
 
+  prove every each: M.Mailbox {
+    every message in queued(@queues, each) { message.mailbox() == each }
+  } by {
+    (old self).others_stay_home(each, key, queued(@queues, each))
+  }
+
+  proof others_stay_apart(old @queues, @queues, key)
   spec unsorted = withdrawn
   withdrawn.sort_by(entry => entry.key)
   prove every each: M.Mailbox {
@@ -263,22 +281,32 @@ pub fn Store.amend(edit self, mailbox: M.Mailbox, key: M.MatchKey, change: fn(ed
   edit queue = @queues.entries.get(mailbox) else return []
   proof queue.serials_rise(key)
   misfiled = queue.amend(mailbox, key, change)
+  spec amended = queue
   if not misfiled.is_empty() and queue.oldest_serial(key) is none {
     @holders.remove(key, mailbox)
     if queue.count() == 0 { _ = @queues.remove(mailbox) }
   }
 
-  prove every each: M.Mailbox {
-    every other: M.MatchKey {
-      (each == mailbox and other == key)
-        or serials_in(@queues, each, other) == serials_in(old @queues, each, other)
-    }
+  prove every other: M.Mailbox {
+    other == mailbox or identical(@queues.entries.get(other), (old @queues).entries.get(other))
   }
 
-  prove every serial in serials_in(@queues, mailbox, key) {
-    serials_in(old @queues, mailbox, key).has(serial)
+  prove identical(queued(@queues, mailbox), amended.items())
+  prove every other: M.MatchKey {
+    serials_in(@queues, mailbox, other) == amended.serials_for(other)
+  } by {
+    amended.index_agrees(other)
   }
 
+  spec had = serials_in(old @queues, mailbox, key)
+  spec left = serials_in(@queues, mailbox, key)
+  proof changes_one_queue(old @queues, @queues, mailbox, key)
+  prove left.size + misfiled.size == had.size
+  prove @holders.has(key, mailbox) == (left.size > 0)
+  proof first_is_no_older(had, left)
+  proof fewer_stay_apart(old @queues, @queues, mailbox, key)
+  proof { (old self).holders_follow(@queues, @holders, mailbox, key) }
+  proof @keeps_other_oldest(old self, mailbox, key)
   misfiled
 }
 
@@ -328,6 +356,7 @@ pub fn Store.into_list(take self) -> List<M> {
   spec var done = 0
   var messages = List<M>()
   for _, queue in take @queues.entries {
+    invariant are_grouped(messages)
     invariant every each: M.Mailbox {
       identical(
         addressed_to(messages, each),
@@ -339,6 +368,9 @@ pub fn Store.into_list(take self) -> List<M> {
       )
     }
 
+    spec mailbox = queues.entries.key_at(done)
+    prove identical(queue.items(), queued(queues, mailbox))
+    proof appends_one_mailbox(messages, queue.items(), mailbox)
     messages.append(queue.into_list())
     spec done += 1
   }

@@ -234,6 +234,49 @@ proof fn Joins.enables(self, sent: M, added: Store<M>, at: Int) {
   }
 
   prove not can_fire(@reactions, @store, at)
+
+  @fills_mailboxes(sent, added, @declared()[at].mailboxes)
+  prove every key: M.MatchKey {
+    if have_key(added, @matched_in(at), key) { @had_key_or_gains_it(sent, @matched_in(at), key) }
+  } by {
+    @completes_key(sent, added, @matched_in(at), key)
+  }
+}
+
+proof fn Joins.fills_mailboxes(self, sent: M, added: Store<M>, mailboxes: [M.Mailbox]) {
+  require @is_joined_by(sent, added), have_messages(added, mailboxes)
+  claim have_messages(@store, mailboxes)
+    or (mailboxes.has(sent.mailbox()) and @messages_in(sent.mailbox()).size == 0)
+}
+
+spec fn Joins.had_key_or_gains_it(self, sent: M, matched: Set<M.Mailbox>, key: M.MatchKey) -> Bool {
+  if have_key(@store, matched, key) {
+    not matched.has(sent.mailbox()) or @messages_in(sent.mailbox()).size > 0
+  } else {
+    matched.has(sent.mailbox())
+      and sent.match_key() == key
+      and @store.oldest(sent.mailbox(), key) is none
+  }
+}
+
+proof fn Joins.completes_key(
+  self,
+  sent: M,
+  added: Store<M>,
+  matched: Set<M.Mailbox>,
+  key: M.MatchKey,
+) {
+  require @is_joined_by(sent, added)
+  claim if have_key(added, matched, key) { @had_key_or_gains_it(sent, matched, key) }
+
+  @oldest_after(sent, added, key)
+}
+
+proof fn Joins.oldest_after(self, sent: M, added: Store<M>, key: M.MatchKey) {
+  require @is_joined_by(sent, added)
+  claim every mailbox: M.Mailbox {
+    added.oldest(mailbox, key) == @store.oldest_with(sent, mailbox, key)
+  }
 }
 
 proof fn Joins.first_in_line(
@@ -253,22 +296,61 @@ proof fn Joins.first_in_line(
   }
 
   @same_keys(sent, added, at)
-  spec matched = @matched_in(at)
   if wanted is some(key) {
-    prove is_in_step(matched, added, lines, at, key)
+    one_in_step(@reactions, added, lines, at, key)
     prove every other: M.MatchKey {
-      if other != key and have_key(added, matched, other) {
-        any late in matched {
-          every mailbox in matched {
-            added.oldest(mailbox, key) is some(ours)
-              and added.oldest(late, other) is some(theirs)
-              and ours < theirs
-          }
-        }
-      }
+      if other != key and @is_complete_with(sent, at, other) { @goes_before(sent, at, key, other) }
     } by {
-      prove is_in_step(matched, added, lines, at, other)
+      one_in_step(@reactions, added, lines, at, other)
+      @ahead_in_line(sent, added, lines, at, key, other)
     }
+  }
+}
+
+proof fn one_in_step<Label: Owned, M: Message>(
+  table: ReactionTable<Label, M.Mailbox>,
+  store: Store<M>,
+  lines: Lines<M.MatchKey, M.Mailbox>,
+  at: Int,
+  key: M.MatchKey,
+) {
+  require are_in_step(table, store, lines), 0 <= at < table.declared().size
+  claim is_in_step(table.matched_in(at), store, lines, at, key)
+}
+
+proof fn Joins.ahead_in_line(
+  self,
+  sent: M,
+  added: Store<M>,
+  lines: Lines<M.MatchKey, M.Mailbox>,
+  at: Int,
+  key: M.MatchKey,
+  other: M.MatchKey,
+) {
+  require @is_joined_by(sent, added), 0 <= at < @declared().size, lines.is_first(at, key)
+  require is_in_step(@matched_in(at), added, lines, at, key)
+  require is_in_step(@matched_in(at), added, lines, at, other)
+  claim if other != key and have_key(added, @matched_in(at), other) {
+    @goes_before(sent, at, key, other)
+  }
+
+  @oldest_after(sent, added, key)
+  @oldest_after(sent, added, other)
+}
+
+// A reaction's line is empty just when no key is complete for it.
+proof fn line_shows_keys<Label: Owned, M: Message>(
+  table: ReactionTable<Label, M.Mailbox>,
+  store: Store<M>,
+  lines: Lines<M.MatchKey, M.Mailbox>,
+  at: Int,
+) {
+  require are_in_step(table, store, lines), 0 <= at < table.declared().size
+  claim every key: M.MatchKey {
+    has_none(table.matched_in(at))
+      or have_key(store, table.matched_in(at), key) == (lines.turn(at, key) is not none)
+  } by {
+    one_in_step(table, store, lines, at, key)
   }
 }
 
@@ -314,9 +396,18 @@ spec fn is_within<M: Message>(fewer: [M], more: [M]) -> Bool {
 proof fn Joins.stays_quiet(self, after: Store<M>) {
   require every mailbox: M.Mailbox { is_within(after.messages_in(mailbox), @messages_in(mailbox)) }
   claim every at in 0..@declared().size { not can_fire(@reactions, after, at) } by {
-    prove every key: M.MatchKey {
-      if have_key(after, @matched_in(at), key) { have_key(@store, @matched_in(at), key) }
-    }
+    @had_all_before(after, at)
+  }
+}
+
+proof fn Joins.had_all_before(self, after: Store<M>, at: Int) {
+  require every mailbox: M.Mailbox { is_within(after.messages_in(mailbox), @messages_in(mailbox)) }
+  require 0 <= at < @declared().size
+  claim not can_fire(@reactions, after, at)
+
+  prove not can_fire(@reactions, @store, at)
+  prove every key: M.MatchKey {
+    if have_key(after, @matched_in(at), key) { have_key(@store, @matched_in(at), key) }
   }
 }
 

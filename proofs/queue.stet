@@ -25,6 +25,31 @@ pub proof fn Queue.serials_rise(self, key: M.MatchKey) {
   }
 
   @numbered.is_ascending_when_valid()
+  stays_ascending(@entries(), key)
+  serials_follow(@entries_with(key), @serials_for(key))
+}
+
+proof fn stays_ascending<M: Message>(entries: [Entry<Int, M>], key: M.MatchKey) {
+  require sorted.is_ascending(entries)
+  claim sorted.is_ascending(having_key(entries, key))
+  claim every limit: Int {
+    if every entry in entries { entry.key < limit } {
+      every entry in having_key(entries, key) { entry.key < limit }
+    }
+  }
+}
+
+proof fn serials_follow<M: Message>(entries: [Entry<Int, M>], serials: [Int]) {
+  require sorted.is_ascending(entries), serials == serials_of(entries)
+  claim every j in 0..serials.size {
+    every i in 0..j { serials[i] < serials[j] }
+  }
+
+  claim every limit: Int {
+    if every entry in entries { entry.key < limit } {
+      every serial in serials { serial < limit }
+    }
+  }
 }
 
 proof fn Queue.finds_by_serial(self, key: M.MatchKey) {
@@ -40,8 +65,31 @@ proof fn first_with_key<M: Message>(entries: [Entry<Int, M>], key: M.MatchKey, a
     other == key or identical(having_key(entries, other), having_key(entries.without(at), other))
   }
 
-  // The prover finds this for the types here, but not for every type that a user's project has.
+  splits_around(entries, at)
+  prove having_key(entries[..at], key).size == 0
+}
+
+// What each key has, with and without the entry at a position.
+proof fn splits_around<M: Message>(entries: [Entry<Int, M>], at: Int) {
+  require 0 <= at < entries.size
+  claim every key: M.MatchKey {
+    identical(
+      having_key(entries, key),
+      having_key(entries[..at], key)
+        + (if entries[at].value.match_key() == key { [entries[at]] } else { [] })
+        + having_key(entries[at + 1..], key),
+    )
+  }
+
+  claim every key: M.MatchKey {
+    identical(
+      having_key(entries.without(at), key),
+      having_key(entries[..at], key) + having_key(entries[at + 1..], key),
+    )
+  }
+
   prove identical(entries, entries[..at] + [entries[at]] + entries[at + 1..])
+  prove identical(entries.without(at), entries[..at] + entries[at + 1..])
 }
 
 proof fn keeps_other_keys<M: Message>(before: [M], key: M.MatchKey, taken: M, after: [M]) {
@@ -143,7 +191,46 @@ proof fn keeps_one<M: Message>(
   claim is_amended(messages_of(start), mailbox, key, misfiled, messages_of(after))
   claim serials_of(having_key(after, key)) == serials_of(having_key(before, key))
 
+  spec messages = messages_of(before)
+  prove identical(messages_of(after), messages[..at] + [changed.value] + messages[at + 1..])
+  stays_amended(
+    messages_of(start),
+    messages,
+    at,
+    changed.value,
+    mailbox,
+    key,
+    misfiled,
+    messages_of(after),
+  )
+  splits_around(before, at)
+}
+
+proof fn stays_amended<M: Message>(
+  start: [M],
+  before: [M],
+  at: Int,
+  changed: M,
+  mailbox: M.Mailbox,
+  key: M.MatchKey,
+  misfiled: [M],
+  after: [M],
+) {
+  require 0 <= at < before.size, before[at].match_key() == key
+  require identical(after, before[..at] + [changed] + before[at + 1..])
+  require changed.mailbox() == mailbox, changed.match_key() == key
+  require is_amended(start, mailbox, key, misfiled, before)
+  claim is_amended(start, mailbox, key, misfiled, after)
+
   prove identical(before, before[..at] + [before[at]] + before[at + 1..])
+
+  skips_key(before[..at], before[at], before[at + 1..], key)
+  skips_key(before[..at], changed, before[at + 1..], key)
+}
+
+proof fn skips_key<M: Message>(front: [M], skipped: M, back: [M], key: M.MatchKey) {
+  require skipped.match_key() == key
+  claim identical(without_key(front + [skipped] + back, key), without_key(front + back, key))
 }
 
 proof fn drops_one<M: Message>(

@@ -13,7 +13,15 @@ proof fn Store.serials_are_below(self) {
     every key: M.MatchKey {
       every serial in serials_in(@queues, mailbox, key) { serial < @next_serial }
     }
+  } by {
+    @key_is_below(mailbox, key)
   }
+}
+
+proof fn Store.key_is_below(self, mailbox: M.Mailbox, key: M.MatchKey) {
+  claim every serial in serials_in(@queues, mailbox, key) { serial < @next_serial }
+
+  if @queues.entries.get(mailbox) is some(queue) { queue.serials_rise(key) }
 }
 
 // A serial that's higher than all the others can go to any one key.
@@ -33,6 +41,121 @@ proof fn stay_apart<M: Message>(
   }
 
   claim are_apart(after)
+}
+
+// Whether just one key's serials in one mailbox may have changed, and it has gained none.
+spec fn loses_serials<M: Message>(
+  before: ShrinkingMap<M.Mailbox, Queue<M>>,
+  after: ShrinkingMap<M.Mailbox, Queue<M>>,
+  mailbox: M.Mailbox,
+  loser: M.MatchKey?,
+) -> Bool {
+  (every each: M.Mailbox {
+    every key: M.MatchKey {
+      (each == mailbox and loser == key)
+        or serials_in(after, each, key) == serials_in(before, each, key)
+    }
+  })
+    and if loser is some(key) {
+      every serial in serials_in(after, mailbox, key) {
+        serials_in(before, mailbox, key).has(serial)
+      }
+    }
+}
+
+proof fn changes_one_queue<M: Message>(
+  before: ShrinkingMap<M.Mailbox, Queue<M>>,
+  after: ShrinkingMap<M.Mailbox, Queue<M>>,
+  mailbox: M.Mailbox,
+  loser: M.MatchKey?,
+) {
+  require every other: M.Mailbox {
+    other == mailbox or identical(after.entries.get(other), before.entries.get(other))
+  }
+
+  require every key: M.MatchKey {
+    loser == key or serials_in(after, mailbox, key) == serials_in(before, mailbox, key)
+  }
+
+  require if loser is some(key) {
+    every serial in serials_in(after, mailbox, key) { serials_in(before, mailbox, key).has(serial) }
+  }
+
+  claim loses_serials(before, after, mailbox, loser)
+}
+
+proof fn Store.keeps_other_oldest(self, before: Store<M>, mailbox: M.Mailbox, loser: M.MatchKey) {
+  require loses_serials(before.queues, @queues, mailbox, loser)
+  claim every each: M.Mailbox {
+    every key: M.MatchKey {
+      (each == mailbox and key == loser) or @oldest(each, key) == before.oldest(each, key)
+    }
+  }
+}
+
+proof fn others_stay_apart<M: Message>(
+  before: ShrinkingMap<M.Mailbox, Queue<M>>,
+  after: ShrinkingMap<M.Mailbox, Queue<M>>,
+  gone: M.MatchKey,
+) {
+  require are_apart(before)
+  require every mailbox: M.Mailbox {
+    every key: M.MatchKey {
+      serials_in(after, mailbox, key)
+        == if key == gone { [] } else { serials_in(before, mailbox, key) }
+    }
+  }
+
+  claim are_apart(after)
+}
+
+proof fn fewer_stay_apart<M: Message>(
+  before: ShrinkingMap<M.Mailbox, Queue<M>>,
+  after: ShrinkingMap<M.Mailbox, Queue<M>>,
+  mailbox: M.Mailbox,
+  loser: M.MatchKey?,
+) {
+  require are_apart(before), loses_serials(before, after, mailbox, loser)
+  claim are_apart(after)
+}
+
+proof fn Store.holders_follow(
+  self,
+  queues: ShrinkingMap<M.Mailbox, Queue<M>>,
+  holders: SetMap<M.MatchKey, M.Mailbox>,
+  mailbox: M.Mailbox,
+  loser: M.MatchKey?,
+) {
+  require loses_serials(@queues, queues, mailbox, loser)
+  require every key: M.MatchKey {
+    every each: M.Mailbox {
+      (each == mailbox and loser == key) or holders.has(key, each) == @holders.has(key, each)
+    }
+  }
+
+  require if loser is some(key) {
+    holders.has(key, mailbox) == (serials_in(queues, mailbox, key).size > 0)
+  }
+
+  claim every key: M.MatchKey {
+    every each: M.Mailbox {
+      holders.has(key, each) == (serials_in(queues, each, key).size > 0)
+    }
+  }
+}
+
+proof fn first_is_no_older(had: [Int], left: [Int]) {
+  require every j in 0..had.size {
+    every i in 0..j { had[i] < had[j] }
+  }
+
+  require every serial in left { had.has(serial) }
+  claim left.size == 0 or (had.size > 0 and had[0] <= left[0])
+}
+
+proof fn Store.others_stay_home(self, mailbox: M.Mailbox, key: M.MatchKey, left: [M]) {
+  require identical(left, without_key(queued(@queues, mailbox), key))
+  claim every message in left { message.mailbox() == mailbox }
 }
 
 proof fn Store.describes_key(self, mailbox: M.Mailbox, key: M.MatchKey) {
@@ -94,4 +217,18 @@ proof fn addresses_agree<M: Message>(entries: [Entry<Int, M>], mailbox: M.Mailbo
   )
 
   if entries.size > 0 { addresses_agree(entries[..entries.size - 1], mailbox) }
+}
+
+proof fn appends_one_mailbox<M: Message>(earlier: [M], added: [M], mailbox: M.Mailbox) {
+  require are_grouped(earlier), addressed_to(earlier, mailbox).size == 0
+  require every message in added { message.mailbox() == mailbox }
+  claim are_grouped(earlier + added)
+  claim every each: M.Mailbox {
+    identical(
+      addressed_to(earlier + added, each),
+      if each == mailbox { added } else { addressed_to(earlier, each) },
+    )
+  }
+
+  prove every message in earlier { message.mailbox() != mailbox }
 }
