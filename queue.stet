@@ -208,7 +208,10 @@ pub fn Queue.amend(edit self, mailbox: M.Mailbox, key: M.MatchKey, change: fn(ed
 // Removes a key's oldest serial from the index.
 fn take_serial<K: Key + Copy + Owned>(edit index: ShrinkingMap<K, Deque<Int>>, key: K) -> Int {
   proved require indexed(index, key).size > 0
-  proved require every _, serials in index.entries { serials.size > 0 }
+
+  // A Deque's own `size` here would stop a user's `must not panic` from being proved, as soon as
+  // any code of ours or theirs read it too (test/no_keys.sh).
+  proved require every _, serials in index.entries { serials.items().size > 0 }
   claim [result] + indexed(index, key) == indexed(old index, key)
   claim every other: K {
     other == key or indexed(index, other) == indexed(old index, other)

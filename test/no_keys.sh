@@ -37,7 +37,14 @@ fn pair_up(take reaction: Reaction<Int, Int>) -> Int {
   joins.into_waiting().first()?.key() else 2
 }
 
-fn main() -> u8 { if pair_up(Reaction { label: 0, mailboxes: [0, 1] }) == 7 { 0 } else { 1 } }
+// The package uses these collections too, and its proofs mustn't mind that the program does.
+fn are_empty() -> Bool {
+  Deque<Int>().size == 0 and Set<Int>().size == 0 and Map<Int, Int>().size == 0
+}
+
+fn main() -> u8 {
+  if are_empty() and pair_up(Reaction { label: 0, mailboxes: [0, 1] }) == 7 { 0 } else { 1 }
+}
 END
 
 stet prove --thorough
