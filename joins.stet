@@ -11,7 +11,7 @@ must only panic explicitly
 part proofs/joins
 
 import sorted { Entry }
-import ./lines { Lines }
+import ./lines { Lines, moved }
 import ./reactions { ReactionTable, are_marked, is_first_problem, is_well_formed, unmarked }
 import ./queue { messages_of }
 import ./store { Store }

@@ -19,6 +19,7 @@ spec fn is_in_step<M: Message>(
   at: Int,
   key: M.MatchKey,
 ) -> Bool {
+  opaque
   if lines.turn(at, key) is some(turn) {
     (every mailbox in matched {
       store.oldest(mailbox, key) is some(serial)
@@ -58,10 +59,7 @@ spec fn awaits_key<Label: Owned, M: Message>(
   filled: M.Mailbox,
   key: M.MatchKey,
 ) -> Bool {
-  store.oldest(filled, key) is some(newest)
-    and (every mailbox: M.Mailbox {
-      if store.oldest(mailbox, key) is some(serial) { serial <= newest }
-    })
+  is_newest(store, filled, key)
     and are_watching(table, store, lines)
     and every at in 0..table.declared().size {
       every other: M.MatchKey {
@@ -72,6 +70,13 @@ spec fn awaits_key<Label: Owned, M: Message>(
         }
       }
     }
+}
+
+// Whether a key's oldest message in this mailbox is newer than its oldest in any other.
+spec fn is_newest<M: Message>(store: Store<M>, filled: M.Mailbox, key: M.MatchKey) -> Bool {
+  store.oldest(filled, key) is some(newest) and every mailbox: M.Mailbox {
+    if store.oldest(mailbox, key) is some(serial) { serial <= newest }
+  }
 }
 
 // Whether `taken` has the right message from each of these mailboxes, and nothing else has gone.
@@ -161,19 +166,75 @@ proof fn Joins.arrival(self, sent: M, added: Store<M>) {
   }
 
   prove are_watching(@reactions, added, @lines)
-  prove every at in 0..@declared().size {
-    every key: M.MatchKey {
-      if @is_first(sent) and sent.match_key() == key and @matched_in(at).has(sent.mailbox()) {
-        @lines.turn(at, key) is none
+
+  if @is_first(sent) and sent.match_key() is some(key) {
+    @arrives_last(sent, added, key)
+    prove every at in 0..@declared().size {
+      every other: M.MatchKey {
+        if other == key and @matched_in(at).has(sent.mailbox()) {
+          @lines.turn(at, other) is none
+        } else {
+          is_in_step(@matched_in(at), added, @lines, at, other)
+        }
+      }
+    } by {
+      @arrives_for(sent, added, at, other)
+    }
+
+    all_await(@reactions, added, @lines, sent.mailbox(), key)
+  } else {
+    prove every at in 0..@declared().size {
+      every key: M.MatchKey { is_in_step(@matched_in(at), added, @lines, at, key) }
+    } by {
+      @arrives_for(sent, added, at, key)
+    }
+
+    all_in_step(@reactions, added, @lines)
+  }
+}
+
+proof fn Joins.arrives_last(self, sent: M, added: Store<M>, key: M.MatchKey) {
+  require @is_joined_by(sent, added), @is_first(sent), sent.match_key() == key
+  claim is_newest(added, sent.mailbox(), key)
+
+  @oldest_after(sent, added, key)
+  @store.arrives_last(sent, key)
+}
+
+proof fn Joins.arrives_for(self, sent: M, added: Store<M>, at: Int, key: M.MatchKey) {
+  require @is_joined_by(sent, added), 0 <= at < @declared().size
+  claim if @is_first(sent) and sent.match_key() == key and @matched_in(at).has(sent.mailbox()) {
+    @lines.turn(at, key) is none
+  } else {
+    is_in_step(@matched_in(at), added, @lines, at, key)
+  }
+
+  one_in_step(@reactions, @store, @lines, at, key)
+  @oldest_after(sent, added, key)
+  if not (@is_first(sent) and sent.match_key() == key and @matched_in(at).has(sent.mailbox())) {
+    same_step(@matched_in(at), @store, @lines, added, @lines, at, key)
+  }
+}
+
+proof fn all_await<Label: Owned, M: Message>(
+  table: ReactionTable<Label, M.Mailbox>,
+  store: Store<M>,
+  lines: Lines<M.MatchKey, M.Mailbox>,
+  filled: M.Mailbox,
+  key: M.MatchKey,
+) {
+  require is_newest(store, filled, key), are_watching(table, store, lines)
+  require every at in 0..table.declared().size {
+    every other: M.MatchKey {
+      if other == key and table.matched_in(at).has(filled) {
+        lines.turn(at, other) is none
       } else {
-        is_in_step(@matched_in(at), added, @lines, at, key)
+        is_in_step(table.matched_in(at), store, lines, at, other)
       }
     }
-  } by {
-    if not (@is_first(sent) and sent.match_key() == key and @matched_in(at).has(sent.mailbox())) {
-      same_step(@matched_in(at), @store, @lines, added, @lines, at, key)
-    }
   }
+
+  claim awaits_key(table, store, lines, filled, key)
 }
 
 proof fn same_step<M: Message>(
@@ -318,6 +379,19 @@ proof fn one_in_step<Label: Owned, M: Message>(
   claim is_in_step(table.matched_in(at), store, lines, at, key)
 }
 
+proof fn all_in_step<Label: Owned, M: Message>(
+  table: ReactionTable<Label, M.Mailbox>,
+  store: Store<M>,
+  lines: Lines<M.MatchKey, M.Mailbox>,
+) {
+  require are_watching(table, store, lines)
+  require every at in 0..table.declared().size {
+    every key: M.MatchKey { is_in_step(table.matched_in(at), store, lines, at, key) }
+  }
+
+  claim are_in_step(table, store, lines)
+}
+
 proof fn Joins.ahead_in_line(
   self,
   sent: M,
@@ -441,7 +515,41 @@ proof fn turn_is_free<Label: Owned, M: Message>(
     }
   }
 
-  if taken is some(key) { after.oldest_is_unique(mailbox, key) }
+  if taken is some(key) {
+    prove every at in 0..table.declared().size {
+      every other: M.MatchKey {
+        other == key
+          or lines.turn(at, other) is none
+          or lines.turn(at, other) != after.oldest(mailbox, key)
+      }
+    } by {
+      one_in_step(table, before, lines, at, other)
+      has_own_turn(table.matched_in(at), before, lines, after, at, mailbox, key, other)
+    }
+  }
+}
+
+// Another key's turn is one of its own serials.
+proof fn has_own_turn<M: Message>(
+  matched: Set<M.Mailbox>,
+  before: Store<M>,
+  lines: Lines<M.MatchKey, M.Mailbox>,
+  after: Store<M>,
+  at: Int,
+  mailbox: M.Mailbox,
+  key: M.MatchKey,
+  other: M.MatchKey,
+) {
+  require is_in_step(matched, before, lines, at, other), after.follows_taking(before, mailbox, key)
+  claim other == key
+    or lines.turn(at, other) is none
+    or lines.turn(at, other) != after.oldest(mailbox, key)
+
+  after.oldest_is_unique(mailbox, key)
+  if other != key and lines.turn(at, other) is some(turn) {
+    prove any each in matched { before.oldest(each, other) == turn }
+    prove every each: M.Mailbox { after.oldest(each, other) == before.oldest(each, other) }
+  }
 }
 
 proof fn stays_in_step<Label: Owned, M: Message>(
@@ -462,14 +570,70 @@ proof fn stays_in_step<Label: Owned, M: Message>(
 
   claim are_in_step(table, after, lines)
 
+  prove are_watching(table, after, lines)
   prove every at in 0..table.declared().size {
     every key: M.MatchKey { is_in_step(table.matched_in(at), after, lines, at, key) }
   } by {
-    prove is_in_step(table.matched_in(at), before, lines_before, at, key)
-    if taken != key or not table.matched_in(at).has(mailbox) {
-      same_step(table.matched_in(at), before, lines_before, after, lines, at, key)
-    }
+    one_stays_in_step(table, before, lines_before, after, lines, mailbox, taken, at, key)
   }
+
+  all_in_step(table, after, lines)
+}
+
+proof fn one_stays_in_step<Label: Owned, M: Message>(
+  table: ReactionTable<Label, M.Mailbox>,
+  before: Store<M>,
+  lines_before: Lines<M.MatchKey, M.Mailbox>,
+  after: Store<M>,
+  lines: Lines<M.MatchKey, M.Mailbox>,
+  mailbox: M.Mailbox,
+  taken: M.MatchKey?,
+  at: Int,
+  key: M.MatchKey,
+) {
+  require are_in_step(table, before, lines_before), after.follows_taking(before, mailbox, taken)
+  require if taken is some(gone) {
+    lines.follows_update(lines_before, mailbox, gone, after.oldest(mailbox, gone))
+  } else {
+    identical(lines, lines_before)
+  }
+
+  require 0 <= at < table.declared().size
+  claim is_in_step(table.matched_in(at), after, lines, at, key)
+
+  one_in_step(table, before, lines_before, at, key)
+  if taken == key and table.matched_in(at).has(mailbox) {
+    moves_in_step(table.matched_in(at), before, lines_before, after, lines, mailbox, at, key)
+  } else {
+    same_step(table.matched_in(at), before, lines_before, after, lines, at, key)
+  }
+}
+
+// A key that has lost its oldest message in a matched mailbox moves back, or leaves the line.
+proof fn moves_in_step<M: Message>(
+  matched: Set<M.Mailbox>,
+  before: Store<M>,
+  lines_before: Lines<M.MatchKey, M.Mailbox>,
+  after: Store<M>,
+  lines: Lines<M.MatchKey, M.Mailbox>,
+  mailbox: M.Mailbox,
+  at: Int,
+  key: M.MatchKey,
+) {
+  require is_in_step(matched, before, lines_before, at, key), matched.has(mailbox)
+  require after.follows_taking(before, mailbox, key)
+  require lines.follows_update(lines_before, mailbox, key, after.oldest(mailbox, key))
+  claim is_in_step(matched, after, lines, at, key)
+
+  prove every each: M.Mailbox {
+    each == mailbox or after.oldest(each, key) == before.oldest(each, key)
+  }
+
+  prove before.oldest(mailbox, key) is some(gone)
+    and (if after.oldest(mailbox, key) is some(next) { next > gone })
+  prove lines_before.turn(at, key) is none or lines_before.watches(at, mailbox, key)
+  prove lines.turn(at, key) == moved(lines_before.turn(at, key), after.oldest(mailbox, key))
+  prove lines.turn(at, key) is none or every each in matched { lines.watches(at, each, key) }
 }
 
 proof fn takes_one_more<M: Message>(
@@ -542,6 +706,7 @@ proof fn Joins.withdrawal(
     (@store.oldest(mailbox, key) is none) == (addressed_to(withdrawn, mailbox).size == 0)
   }
 
+  prove are_watching(@reactions, after, lines)
   prove every at in 0..@declared().size {
     every other: M.MatchKey { is_in_step(@matched_in(at), after, lines, at, other) }
   } by {
@@ -553,6 +718,7 @@ proof fn Joins.withdrawal(
     }
   }
 
+  all_in_step(@reactions, after, lines)
   prove every mailbox: M.Mailbox {
     is_within(after.messages_in(mailbox), @messages_in(mailbox))
   } by {

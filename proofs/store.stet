@@ -8,6 +8,13 @@ pub proof fn Store.oldest_is_unique(self, mailbox: M.Mailbox, key: M.MatchKey) {
   }
 }
 
+pub proof fn Store.arrives_last(self, sent: M, key: M.MatchKey) {
+  require sent.match_key() == key, @oldest(sent.mailbox(), key) is none
+  claim @oldest_with(sent, sent.mailbox(), key) is some(newest) and every mailbox: M.Mailbox {
+    if @oldest_with(sent, mailbox, key) is some(serial) { serial <= newest }
+  }
+}
+
 proof fn Store.serials_are_below(self) {
   claim every mailbox: M.Mailbox {
     every key: M.MatchKey {
