@@ -28,7 +28,9 @@
    memory follows what's waiting, and not how many keys have come and gone, or the mailboxes and
    lines that a key has left.
 9. A program that uses no keys compiles unchanged. So `Reaction` gains no field and `BadReaction` no
-   case, since a pattern that lists them all would stop compiling.
+   case, since a pattern that lists them all would stop compiling. The exception is that the name
+   `match_key` is taken: a message with its own method of that name has to rename it. Programs with
+   keys come first, and they need `Message` to have that member.
 10. A new address or amount never costs an order its place. An amended message counts as sent when it
     first was, in lists, firings, the turns of complete keys and withdrawals.
 11. An amendment's change is made once to each of the key's messages that are waiting in the mailbox,

@@ -97,6 +97,8 @@ fn main() {
 - **A message with no key** is never taken from a matched mailbox, and holds nothing up there.
 - **If several keys are complete,** look at the newest of the matched messages that would be taken
   for each. The key for which that one was sent earliest wins.
+- **The name `match_key` is taken,** even in a program with no keys. If your message has a method of
+  that name for something else, the compiler refuses it, and says to rename it.
 
 ## Amending a message that's waiting
 Name a mailbox and a key, and give a change to make to each of that key's messages there:

@@ -49,3 +49,31 @@ END
 
 stet prove --thorough
 stet run
+
+# The one exception is a method called `match_key`. The compiler says to rename it, and that's enough.
+cat > src/main.stet <<'END'
+import local/joins { Joins, Message, Reaction }
+
+data Letter { to: Int, order: Int }
+
+fn Letter.match_key(self) -> Text { "order {@order}" }
+
+Letter is Message {
+  fn mailbox(self) -> Int { @to }
+}
+
+fn main() {
+  var joins = Joins<Int, Letter>.new([Reaction { label: 0, mailboxes: [0] }])
+  firing = joins.send(Letter { to: 0, order: 7 }) else return
+  Console.print(firing.messages[0].match_key())
+}
+END
+
+if report=$(stet check 2>&1) || ! echo "$report" | grep -q 'two-meanings: .*match_key.*rename it'; then
+  printf '%s\n' "a method called match_key isn't refused with word to rename it:" "$report" >&2
+  exit 1
+fi
+
+renamed=$(sed 's/match_key/reference/' src/main.stet)
+echo "$renamed" > src/main.stet
+[ "$(stet run)" = "order 7" ]
