@@ -1,17 +1,12 @@
 # Notes
 
 ## Open questions about the spec
-- **What if an amendment changes a message's key or mailbox?** The ticket doesn't say, and the change
-  is the user's own code, so it can. Left in its place, that message would break rules 2 and 4, and
-  could ship with another order's payment. The change can't be tried first or undone, since the
-  message may not be copyable. So just that message is withdrawn, and `amend` fails with it, for the
-  caller to send again. If a program picks the key or the mailbox by the address or the amount, that
-  costs the message its place, so there rules 2 and 4 outrank rule 10.
+None.
 
 ## Rules that must always hold
 1. No message is lost or used twice. Each one that was sent is still waiting, or came back exactly
-   once, by a firing or a withdrawal. So a `Joins` can't be copied, or used once `into_waiting` has
-   ended it.
+   once: by a firing, by a withdrawal, or from an amendment that gave it another key or mailbox. So a
+   `Joins` can't be copied, or used once `into_waiting` has ended it.
 2. A firing takes one message from every mailbox that its reaction names, and nothing else. Those
    from matched mailboxes all have the same key, and each is that key's oldest there. From an
    unmatched mailbox it takes the oldest, with any key or none.
@@ -32,7 +27,9 @@
    `match_key` is taken: a message with its own method of that name has to rename it. Programs with
    keys come first, and they need `Message` to have that member.
 10. A new address or amount never costs an order its place. An amended message counts as sent when it
-    first was, in lists, firings, the turns of complete keys and withdrawals.
+    first was, in lists, firings, the turns of complete keys and withdrawals. The exception is an
+    amendment that gives a message another key or mailbox. That message is withdrawn and handed back,
+    and the key's others are amended.
 11. An amendment's change is made once to each of the key's messages that are waiting in the mailbox,
     and to no other message.
 12. An ordinary program can be released with no proof of its own, whatever its types. So a function

@@ -95,6 +95,8 @@ fn main() {
 - **It takes that key's oldest message** from each matched mailbox. From each unmatched one it takes
   the oldest, with any key or none. Another reaction may mark the same mailbox differently.
 - **A message with no key** is never taken from a matched mailbox, and holds nothing up there.
+- **If you forget to give keys, a reaction with a matched mailbox never fires.** Nothing warns you:
+  `with_keys` accepts it even if your messages have no `match_key`, and they just wait.
 - **If several keys are complete,** look at the newest of the matched messages that would be taken
   for each. The key for which that one was sent earliest wins.
 - **The name `match_key` is taken,** even in a program with no keys. If your message has a method of

@@ -125,6 +125,19 @@ test "a message with no key is only taken from an unmatched mailbox, and holds n
   expect words_of(orders.waiting(:payments)) == "payment C"
 }
 
+// Its type leaves `match_key` out.
+data Keyless { inbox: Inbox }
+
+Keyless is Message {
+  fn mailbox(self) -> Inbox { @inbox }
+}
+
+test "a reaction with matched mailboxes is accepted if no message has a key, and never fires" {
+  var orders = Joins<Text, Keyless>.with_keys([ship])
+  for inbox in Inbox.all { expect orders.send(Keyless { inbox }) is none }
+  expect orders.into_waiting().size == Inbox.all.size
+}
+
 test "the reaction that was declared first wins, whether or not it matches" {
   var orders = Orders.with_keys([ship, restock])
   queue(edit orders, "parcel A, payment B, parcel B, parcel C, payment C")
