@@ -178,9 +178,16 @@ fn main() {
   what's waiting, apart from a table's occasional growth or shrinking. A call took under a microsecond
   among a million other keys (test/keyed_scale.stet). When a firing takes a message that other
   reactions were counting on, the key also moves back in line for each of those.
-- **Memory follows what's waiting.** Nothing is kept for a key that has gone, and the tables shrink
-  after a rush. But a key keeps room for the most messages that it has had in a mailbox, at about 8
-  bytes each, until it has none there. A mailbox keeps the room that messages with no key once needed.
+- **Reactions that match the same mailboxes multiply both time and memory.** A complete key stands in
+  a line for each reaction that it's complete for, and each place costs time and room for each of
+  that reaction's matched mailboxes. So the cost grows as complete keys times such reactions. 100,000
+  complete orders took 80 MB, and 0.2 s to queue and ship, with one shipping reaction. With one for
+  each of 10 depots they took 220 MB and 0.6 s, and for 100 depots 1.5 GB and 5 to 7 s
+  (slow/depots.stet). If any depot will do, use one reaction, and have the courier name its depot.
+- **Memory follows what's waiting.** Nothing is kept for a key that has gone, a key gives back its
+  room for mailboxes and lines that it has left, and the tables shrink after a rush. But a key keeps
+  room for the most messages that it has had in a mailbox, at about 8 bytes each, until it has none
+  there. A mailbox keeps the room that messages with no key once needed.
 
 ## What's proved
 These rules hold whichever types you use, unless a line says otherwise. The proofs assume that your
