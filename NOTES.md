@@ -34,7 +34,8 @@ None.
     and to no other message.
 12. An ordinary program can be released with no proof of its own, whatever its types. So a function
     with a `proved require` is `internal`, and never `pub`, even in a private module. Otherwise every
-    release that reached it would have to prove the package's claims again.
+    release that reached it would have to prove the package's claims again. A program that asks for
+    any proof still does, so keep each proof small enough to pass at other types than ours.
 
 ## Other rules that a user would notice
 - Every value of the mailbox type is a mailbox, so a send is never refused. A message whose mailbox

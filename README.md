@@ -189,14 +189,29 @@ fn main() {
   room for the most messages that it has had in a mailbox, at about 8 bytes each, until it has none
   there. A mailbox keeps the room that messages with no key once needed.
 
+## Releasing your program
+**A program that asks for no proof can be released, whatever its types** of message, key, mailbox and
+label. Stet then proves none of this package's claims. `must only panic explicitly` and a `tested
+claim` don't change that. There are two ways that the package can still stop a release:
+
+- **If your program asks for any proof,** by a `claim` of its own or by using Stet's server library,
+  Stet proves the package's claims again for your types. That takes a few minutes the first time, so
+  commit your proofs/found/. It passed for every mix that was tried (slow/mixes_with_a_claim.sh), but
+  the search can give up, and no type is sure to be safe, not even `Int` or `Text`. The release is then
+  refused over a claim in deps/local.joins. To find out early, run `stet prove --thorough` when your
+  types change. If it happens, you can do any of these:
+  - Make your own claims `tested claim`s, if nothing else asks for a proof.
+  - Try another type for the key or the message, such as an `Int` in place of a variant.
+  - Take a copy by `stet add --copy local/joins`, and give that proof a step
+    (`stet doc PROVE-MORE.fixing`).
+- **`must not panic` is refused if your messages have keys,** since a send may then panic after 2^63
+  sends. Write `must only panic explicitly` instead. With no keys it can be proved, by the same kind of
+  search.
+
 ## What's proved
 These rules hold whichever types you use, unless a line says otherwise. The proofs assume that your
 `mailbox` and `match_key` methods and your change to a message return, and that Stet's own collections
 are right.
-
-Stet also repeats proofs in your project, for your types, and there it can give up. With a key that's
-a `Bool`, an `Int?` or a variant such as `linux | mac`, a program runs, but `stet release` refuses it
-(REVIEWS.md). Keys of `Int` or `Text` have passed.
 
 - No message is lost or used twice by sends and withdrawals. After any series of them, those calls and
   `into_waiting` together give back each message once, even if it can't be copied. None overtakes an
@@ -234,5 +249,6 @@ a `Bool`, an `Int?` or a variant such as `linux | mac`, a program runs, but `ste
 Sharing among tasks, the wording of the failures, and the time and memory that calls take are only
 tested, the last in test/scale.stet and test/keyed_scale.stet. The tests also compare the package with
 a slow model (tests/model.tests), run the examples above in a project of their own (test/readme.sh),
-build a program from before there were keys (test/no_keys.sh), and check that copying a `Joins` is
-refused (test/misuse.sh).
+build a program from before there were keys (test/no_keys.sh), release programs with many mixes of
+types (test/releases.sh and test/mixes.sh), and check that copying a `Joins` is refused
+(test/misuse.sh).
