@@ -292,9 +292,9 @@ fn first_ready<Label: Owned, M: Message>(
 
   positions = table.naming(filled)
   for done, at in positions {
-    invariant are_in_range(bookmarks, table.declared())
     invariant every earlier in positions[..done] { not can_fire(table, store, earlier) }
 
+    // The positions are in order, so no earlier reaction was missed.
     prove every earlier in 0..at {
       if table.declared()[earlier].mailboxes.has(filled) { positions[..done].has(earlier) }
     }
@@ -302,6 +302,8 @@ fn first_ready<Label: Owned, M: Message>(
     proof line_shows_keys(table, store, lines, at)
     if not table.matched_at(at).is_empty() and lines.first(at) is none { continue }
     mailboxes = table.reaction_at(at).mailboxes
+
+    // Some key is complete, or none is needed.
     prove can_fire(table, store, at) == have_messages(store, mailboxes)
     edit bookmark = bookmarks.get(at) else panic("each reaction has a bookmark")
     bookmark = search_for_empty(store, mailboxes, bookmark, filled) else return at
@@ -370,6 +372,7 @@ fn take_messages<Label: Owned, M: Message>(
   mailboxes = table.reaction_at(at).mailboxes
   var messages = List<M>()
   for done, mailbox in mailboxes {
+    // The lines are corrected after each message, and not just at the end.
     invariant are_in_step(table, store, lines)
     invariant are_taken(mailboxes[..done], matched, wanted, old store, messages, store)
 

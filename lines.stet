@@ -171,8 +171,6 @@ fn stop_watching<K: Key + Copy + Owned, Mailbox: Key + Copy + Owned>(
   claim loses_only(old watchers, watchers, at, key)
 
   for mailbox in matched {
-    invariant loses_only(old watchers, watchers, at, key)
-
     if mailbox != emptied and edit watchers.get(mailbox) is some(by_key) { by_key.remove(key, at) }
   }
 }

@@ -356,7 +356,6 @@ pub fn Store.into_list(take self) -> List<M> {
   spec var done = 0
   var messages = List<M>()
   for _, queue in take @queues.entries {
-    invariant are_grouped(messages)
     invariant every each: M.Mailbox {
       identical(
         addressed_to(messages, each),
@@ -369,7 +368,6 @@ pub fn Store.into_list(take self) -> List<M> {
     }
 
     spec mailbox = queues.entries.key_at(done)
-    prove identical(queue.items(), queued(queues, mailbox))
     proof appends_one_mailbox(messages, queue.items(), mailbox)
     messages.append(queue.into_list())
     spec done += 1

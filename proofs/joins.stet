@@ -168,6 +168,7 @@ proof fn Joins.arrival(self, sent: M, added: Store<M>) {
   prove are_watching(@reactions, added, @lines)
 
   if @is_first(sent) and sent.match_key() is some(key) {
+    // The new message has the highest serial, so it sets the key's turn.
     @arrives_last(sent, added, key)
     prove every at in 0..@declared().size {
       every other: M.MatchKey {
@@ -294,6 +295,7 @@ proof fn Joins.enables(self, sent: M, added: Store<M>, at: Int) {
     @messages_in(sent.mailbox()).size == 0
   }
 
+  // Nothing could fire before the message came.
   prove not can_fire(@reactions, @store, at)
 
   @fills_mailboxes(sent, added, @declared()[at].mailboxes)
@@ -408,6 +410,7 @@ proof fn Joins.ahead_in_line(
     @goes_before(sent, at, key, other)
   }
 
+  // Turns come from the store's serials, and `goes_before` compares the same ones.
   @oldest_after(sent, added, key)
   @oldest_after(sent, added, other)
 }
@@ -424,6 +427,7 @@ proof fn line_shows_keys<Label: Owned, M: Message>(
     has_none(table.matched_in(at))
       or have_key(store, table.matched_in(at), key) == (lines.turn(at, key) is not none)
   } by {
+    // Only this key's place in this line matters.
     one_in_step(table, store, lines, at, key)
   }
 }
@@ -625,15 +629,7 @@ proof fn moves_in_step<M: Message>(
   require lines.follows_update(lines_before, mailbox, key, after.oldest(mailbox, key))
   claim is_in_step(matched, after, lines, at, key)
 
-  prove every each: M.Mailbox {
-    each == mailbox or after.oldest(each, key) == before.oldest(each, key)
-  }
-
-  prove before.oldest(mailbox, key) is some(gone)
-    and (if after.oldest(mailbox, key) is some(next) { next > gone })
-  prove lines_before.turn(at, key) is none or lines_before.watches(at, mailbox, key)
   prove lines.turn(at, key) == moved(lines_before.turn(at, key), after.oldest(mailbox, key))
-  prove lines.turn(at, key) is none or every each in matched { lines.watches(at, each, key) }
 }
 
 proof fn takes_one_more<M: Message>(
@@ -718,6 +714,7 @@ proof fn Joins.withdrawal(
     }
   }
 
+  // Each key is in step, so the lines are.
   all_in_step(@reactions, after, lines)
   prove every mailbox: M.Mailbox {
     is_within(after.messages_in(mailbox), @messages_in(mailbox))

@@ -24,6 +24,7 @@ pub proof fn Queue.serials_rise(self, key: M.MatchKey) {
     }
   }
 
+  // All the serials rise, so one key's do.
   @numbered.is_ascending_when_valid()
   stays_ascending(@entries(), key)
   serials_follow(@entries_with(key), @serials_for(key))
@@ -88,6 +89,7 @@ proof fn splits_around<M: Message>(entries: [Entry<Int, M>], at: Int) {
     )
   }
 
+  // A filter can be applied to each part separately.
   prove identical(entries, entries[..at] + [entries[at]] + entries[at + 1..])
   prove identical(entries.without(at), entries[..at] + entries[at + 1..])
 }
@@ -192,6 +194,8 @@ proof fn keeps_one<M: Message>(
   claim serials_of(having_key(after, key)) == serials_of(having_key(before, key))
 
   spec messages = messages_of(before)
+
+  // Only the message at this position differs.
   prove identical(messages_of(after), messages[..at] + [changed.value] + messages[at + 1..])
   stays_amended(
     messages_of(start),
@@ -224,6 +228,7 @@ proof fn stays_amended<M: Message>(
 
   prove identical(before, before[..at] + [before[at]] + before[at + 1..])
 
+  // It has the key both before and after, so the other keys' messages are the same.
   skips_key(before[..at], before[at], before[at + 1..], key)
   skips_key(before[..at], changed, before[at + 1..], key)
 }

@@ -21,6 +21,7 @@ proof fn Store.serials_are_below(self) {
       every serial in serials_in(@queues, mailbox, key) { serial < @next_serial }
     }
   } by {
+    // Each queue's serials are below the store's next one.
     @key_is_below(mailbox, key)
   }
 }
@@ -237,5 +238,6 @@ proof fn appends_one_mailbox<M: Message>(earlier: [M], added: [M], mailbox: M.Ma
     )
   }
 
+  // So the added messages start a group of their own.
   prove every message in earlier { message.mailbox() != mailbox }
 }
