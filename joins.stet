@@ -20,6 +20,7 @@ import ./store { Store }
 // is usually a variant with a case for each of the message's cases.
 //
 // It may also say what its key is, such as an order number. Leave `match_key` out if none has one.
+// Programs with keys need that member, so even one with none can't use its name for another method.
 pub trait Message: Owned {
   type Mailbox: Key + Copy + Owned
   type MatchKey: Key + Copy + Owned = ()

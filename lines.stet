@@ -2,6 +2,9 @@
 //
 // A key's turn is the serial of the newest matched message that the reaction would take for it, and
 // the lowest turn goes first.
+//
+// A function with a `proved require` is `internal`, and never `pub`, even in this private module.
+// Otherwise every release that reached it would have to prove the package's claims again.
 
 import sorted { SortedMap }
 import ./serials { file_under }

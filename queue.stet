@@ -1,4 +1,7 @@
 // One mailbox's messages, oldest first, with an index by key.
+//
+// A function with a `proved require` is `internal`, and never `pub`, even in this private module.
+// Otherwise every release that reached it would have to prove the package's claims again.
 
 part proofs/queue
 

@@ -1,6 +1,11 @@
 // The reactions that a user declared, checked once and indexed by mailbox.
+//
+// A function with a `proved require` is `internal`, and never `pub`, even in this private module.
+// Otherwise every release that reached it would have to prove the package's claims again.
 
 // Fires when a message is waiting in each of its mailboxes. Two reactions may share a label.
+//
+// Give it no new field, since a user's pattern that lists them all would stop compiling.
 pub data Reaction<Label: Owned, Mailbox: Owned> { label: Label, mailboxes: List<Mailbox> }
 
 // A reaction whose messages from its matched mailboxes must all have the same key.
@@ -19,6 +24,8 @@ pub fn Marked.mailbox<Mailbox: Copy + Owned>(self) -> Mailbox {
 }
 
 // Each case holds the position of the reaction in the list that was given, counting from 0.
+//
+// Give it no new case, since a user's `match` that lists them all would stop compiling.
 pub type BadReaction =
   // It would always be able to fire, so no call could ever return.
   | names_no_mailbox(Int)

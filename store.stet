@@ -1,4 +1,7 @@
 // The messages that are waiting, by mailbox. Nothing here knows about reactions.
+//
+// A function with a `proved require` is `internal`, and never `pub`, even in this private module.
+// Otherwise every release that reached it would have to prove the package's claims again.
 
 part proofs/store
 

@@ -1,4 +1,7 @@
 // Why the lines always agree with the waiting messages, and why a call leaves nothing able to fire.
+//
+// A program that asks for any proof has to prove all this again at its own types, so keep each
+// proof small enough to pass at other types than ours. slow/mixes_with_a_claim.sh tries many.
 part of joins
 
 // Whether each reaction's line has just its complete keys, each at its proper turn.
