@@ -12,21 +12,19 @@ part proofs/joins
 
 import sorted { Entry }
 import ./lines { Lines, moved }
+import ./message
 import ./reactions { ReactionTable, are_marked, is_first_problem, is_well_formed, unmarked }
 import ./queue { messages_of }
 import ./store { Store }
 
-// A message says which mailbox it belongs in, so a sender can't put it in the wrong one. `Mailbox`
-// is usually a variant with a case for each of the message's cases.
+// A message says which mailbox it belongs in, so a sender can't put it in the wrong one. It may
+// also say what its key is, such as an order number:
 //
-// It may also say what its key is, such as an order number. Leave `match_key` out if none has one.
-// Programs with keys need that member, so even one with none can't use its name for another method.
-pub trait Message: Owned {
-  type Mailbox: Key + Copy + Owned
-  type MatchKey: Key + Copy + Owned = ()
-  mailbox(self) -> Self.Mailbox uses nothing
-  match_key(self) -> Self.MatchKey? uses nothing { none }
-}
+//   fn mailbox(self) -> Mailbox      // Usually a variant, with a case for each of the message's.
+//   fn match_key(self) -> MatchKey?  // Leave this out if no message has a key.
+//
+// Each of those types can be any that can be a Map's key.
+pub trait Message = message.Message
 
 pub type Reaction<Label: Owned, Mailbox: Owned> = reactions.Reaction<Label, Mailbox>
 pub type KeyedReaction<Label: Owned, Mailbox: Owned> = reactions.KeyedReaction<Label, Mailbox>
@@ -596,20 +594,35 @@ spec fn Joins.goes_before(self, sent: M, at: Int, key: M.MatchKey, other: M.Matc
   }
 }
 
-// Whether `taken` is the oldest of `before` with the wanted key, and `after` is all the others in
-// order. If no key is wanted, it's the oldest of all.
+// message.stet defines the rest. Stet has no alias for a function, so these give them to users.
+
+pub spec fn addressed_to<M: Message>(messages: [M], mailbox: M.Mailbox) -> [M] {
+  message.addressed_to(messages, mailbox)
+}
+
+pub spec fn with_key<M: Message>(messages: [M], key: M.MatchKey) -> [M] {
+  message.with_key(messages, key)
+}
+
+pub spec fn without_key<M: Message>(messages: [M], key: M.MatchKey) -> [M] {
+  message.without_key(messages, key)
+}
+
+pub spec fn are_grouped<M: Message>(messages: [M]) -> Bool { message.are_grouped(messages) }
+
 pub spec fn takes_oldest<M: Message>(
   before: [M],
   wanted: M.MatchKey?,
   taken: M,
   after: [M],
 ) -> Bool {
-  before.find_where(message => wanted is none or message.match_key() == wanted) is some(at)
-    and identical(taken, before[at])
-    and identical(after, before.without(at))
+  message.takes_oldest(before, wanted, taken, after)
 }
 
-// Whether `after` is what an amendment of a key may leave of a mailbox that had `before`.
+pub spec fn keeps_places<M: Message>(before: [M], key: M.MatchKey, after: [M]) -> Bool {
+  message.keeps_places(before, key, after)
+}
+
 pub spec fn is_amended<M: Message>(
   before: [M],
   mailbox: M.Mailbox,
@@ -617,50 +630,7 @@ pub spec fn is_amended<M: Message>(
   misfiled: [M],
   after: [M],
 ) -> Bool {
-  identical(without_key(after, key), without_key(before, key))
-    and after.size + misfiled.size == before.size
-    and (every message in misfiled { message.mailbox() != mailbox or message.match_key() != key })
-    and (misfiled.size > 0 or keeps_places(before, key, after))
-    and if every message in before { message.mailbox() == mailbox } {
-      every message in after { message.mailbox() == mailbox }
-    }
-}
-
-// Whether a key's messages stand just where they did, and every other message is as it was.
-pub spec fn keeps_places<M: Message>(before: [M], key: M.MatchKey, after: [M]) -> Bool {
-  after.size == before.size and every at in 0..before.size {
-    if before[at].match_key() == key {
-      after[at].match_key() == key
-    } else {
-      identical(after[at], before[at])
-    }
-  }
-}
-
-// The messages of a list that belong in a mailbox, in the same order.
-pub spec fn addressed_to<M: Message>(messages: [M], mailbox: M.Mailbox) -> [M] {
-  messages.filter(message => message.mailbox() == mailbox)
-}
-
-// The messages of a list that have a key, in the same order.
-pub spec fn with_key<M: Message>(messages: [M], key: M.MatchKey) -> [M] {
-  messages.filter(message => message.match_key() == key)
-}
-
-// The rest of them.
-pub spec fn without_key<M: Message>(messages: [M], key: M.MatchKey) -> [M] {
-  messages.filter(message => message.match_key() != key)
-}
-
-// Whether each mailbox's messages are all next to each other.
-pub spec fn are_grouped<M: Message>(messages: [M]) -> Bool {
-  every last in 0..messages.size {
-    every first in 0..last {
-      if messages[first].mailbox() == messages[last].mailbox() {
-        every between in first..last { messages[between].mailbox() == messages[last].mailbox() }
-      }
-    }
-  }
+  message.is_amended(before, mailbox, key, misfiled, after)
 }
 
 // Whether each reaction has a bookmark, at one of its own mailboxes.

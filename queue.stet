@@ -6,7 +6,7 @@
 part proofs/queue
 
 import sorted { Entry, SortedMap }
-import ./joins { Message, is_amended, takes_oldest, with_key, without_key }
+import ./message { Message, is_amended, takes_oldest, with_key, without_key }
 import ./serials { file_under, too_many_messages }
 import ./shrinking_map { ShrinkingMap }
 

@@ -6,7 +6,7 @@
 part proofs/store
 
 import sorted { Entry }
-import ./joins {
+import ./message {
   Message, addressed_to, are_grouped, is_amended, takes_oldest, with_key, without_key,
 }
 import ./queue { Queue, messages_of }
