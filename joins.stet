@@ -3,11 +3,15 @@
 //
 // Nothing here waits, starts a task or runs a handler. A send returns the firing that it caused, if
 // any, and you act on that.
+//
+// This file has the calls and what they promise. The terms in those promises are defined in
+// terms.stet.
 
 pub module
 
 must only panic explicitly
 
+part search, terms
 part proofs/joins
 
 import sorted { Entry }
@@ -195,212 +199,6 @@ pub fn Joins.send(edit self, take message: M) -> Firing<Label, M>? {
   Firing { label: @reactions.reaction_at(at).label, messages }
 }
 
-// Puts a key in line for each reaction that its first message in a mailbox has made it complete
-// for.
-fn line_up<Label: Owned, M: Message>(
-  table: ReactionTable<Label, M.Mailbox>,
-  store: Store<M>,
-  edit lines: Lines<M.MatchKey, M.Mailbox>,
-  filled: M.Mailbox,
-  arrived: M.MatchKey?,
-) {
-  proved require if arrived is some(key) {
-    awaits_key(table, store, lines, filled, key)
-  } else {
-    are_in_step(table, store, lines)
-  }
-
-  claim are_in_step(table, store, lines)
-
-  key = arrived else return
-  turn = store.oldest_serial(filled, key) else panic("the message was just added")
-  proof store.oldest_is_unique(filled, key)
-  positions = table.naming(filled)
-  for done, at in positions {
-    invariant are_watching(table, store, lines)
-    invariant every each in 0..table.declared().size {
-      every other: M.MatchKey {
-        if other == key and table.matched_in(each).has(filled) and not positions[..done].has(each) {
-          lines.turn(each, other) is none
-        } else {
-          is_in_step(table.matched_in(each), store, lines, each, other)
-        }
-      }
-    }
-
-    matched = table.matched_at(at)
-    if completes(store, matched, filled, key) { lines.join(at, key, turn, matched) }
-  }
-}
-
-// Returns whether the mailbox that was just filled is matched, and the others all have the key too.
-// It searches outward from there, and stops at the nearest that lacks the key. So filling n
-// mailboxes takes about n log n steps in any order, with no bookmark for each key.
-fn completes<M: Message>(
-  store: Store<M>,
-  matched: Set<M.Mailbox>,
-  filled: M.Mailbox,
-  key: M.MatchKey,
-) -> Bool {
-  claim if store.oldest(filled, key) is not none {
-    result == (matched.has(filled) and have_key(store, matched, key))
-  }
-
-  start = matched.position(filled) else return false
-  for distance in 1..matched.size {
-    invariant every mailbox in matched {
-      if mailbox != filled
-          and matched.position(mailbox) is some(at)
-          and start - distance < at < start + distance {
-        store.oldest(mailbox, key) is not none
-      }
-    }
-
-    if lacks_key(store, matched, start - distance, key)
-        or lacks_key(store, matched, start + distance, key) {
-      return false
-    }
-  }
-
-  true
-}
-
-fn lacks_key<M: Message>(
-  store: Store<M>,
-  matched: Set<M.Mailbox>,
-  at: Int,
-  key: M.MatchKey,
-) -> Bool {
-  0 <= at < matched.size and store.oldest_serial(matched.key_at(at), key) is none
-}
-
-// Returns the position of the earliest reaction that names the mailbox just filled, and can fire.
-fn first_ready<Label: Owned, M: Message>(
-  table: ReactionTable<Label, M.Mailbox>,
-  store: Store<M>,
-  lines: Lines<M.MatchKey, M.Mailbox>,
-  edit bookmarks: [Size],
-  filled: M.Mailbox,
-) -> Int? {
-  proved require store.messages_in(filled).size > 0
-  proved require are_in_range(bookmarks, table.declared())
-  proved require are_in_step(table, store, lines)
-  claim are_in_range(bookmarks, table.declared())
-  claim result == range_list(0, table.declared().size)
-    .find_where(at => table.declared()[at].mailboxes.has(filled) and can_fire(table, store, at))
-
-  positions = table.naming(filled)
-  for done, at in positions {
-    invariant every earlier in positions[..done] { not can_fire(table, store, earlier) }
-
-    // The positions are in order, so no earlier reaction was missed.
-    prove every earlier in 0..at {
-      if table.declared()[earlier].mailboxes.has(filled) { positions[..done].has(earlier) }
-    }
-
-    proof line_shows_keys(table, store, lines, at)
-    if not table.matched_at(at).is_empty() and lines.first(at) is none { continue }
-    mailboxes = table.reaction_at(at).mailboxes
-
-    // Some key is complete, or none is needed.
-    prove can_fire(table, store, at) == have_messages(store, mailboxes)
-    edit bookmark = bookmarks.get(at) else panic("each reaction has a bookmark")
-    bookmark = search_for_empty(store, mailboxes, bookmark, filled) else return at
-  }
-
-  none
-}
-
-// Returns none if no mailbox is empty, or else where the next search should resume. It searches
-// from the front too, or two early mailboxes that took turns to be empty would cost a lap each.
-fn search_for_empty<M: Message>(
-  store: Store<M>,
-  mailboxes: [M.Mailbox],
-  bookmark: Size,
-  filled: M.Mailbox,
-) -> Size? {
-  // A send examines only the reactions that name its mailbox.
-  proved require mailboxes.has(filled)
-  proved require store.messages_in(filled).size > 0
-  proved require bookmark < mailboxes.size
-  claim (result is none) == have_messages(store, mailboxes)
-  claim if result is some(at) { at < mailboxes.size }
-
-  var at = bookmark
-  for front, mailbox in mailboxes {
-    if is_empty(store, mailbox, filled) { return at }
-    resumed = mailboxes.get(at) else panic("a bookmark is at one of its mailboxes")
-    if at != front and is_empty(store, resumed, filled) { return at }
-    at = if at + 1 < mailboxes.size { at + 1 } else { 0 }
-  }
-
-  none
-}
-
-// The mailbox that was just filled doesn't have to be looked up.
-fn is_empty<M: Message>(store: Store<M>, mailbox: M.Mailbox, filled: M.Mailbox) -> Bool {
-  proved require store.messages_in(filled).size > 0
-  claim result == (store.messages_in(mailbox).size == 0)
-
-  mailbox != filled and store.count(mailbox) == 0
-}
-
-// Takes a message from each of a reaction's mailboxes, with the wanted key where it's matched.
-fn take_messages<Label: Owned, M: Message>(
-  table: ReactionTable<Label, M.Mailbox>,
-  edit store: Store<M>,
-  edit lines: Lines<M.MatchKey, M.Mailbox>,
-  at: Int,
-  wanted: M.MatchKey?,
-) -> List<M> {
-  proved require 0 <= at < table.declared().size
-    and have_messages(store, table.declared()[at].mailboxes)
-  proved require if wanted is some(key) { have_key(store, table.matched_in(at), key) }
-  proved require are_in_step(table, store, lines)
-  claim are_in_step(table, store, lines)
-  claim are_taken(
-    table.declared()[at].mailboxes,
-    table.matched_in(at),
-    wanted,
-    old store,
-    result,
-    store,
-  )
-
-  matched = table.matched_at(at)
-  mailboxes = table.reaction_at(at).mailboxes
-  var messages = List<M>()
-  for done, mailbox in mailboxes {
-    // The lines are corrected after each message, and not just at the end.
-    invariant are_in_step(table, store, lines)
-    invariant are_taken(mailboxes[..done], matched, wanted, old store, messages, store)
-
-    spec before = store
-    spec lines_before = lines
-    message = store.take_oldest(mailbox, if matched.has(mailbox) { wanted } else { none })
-    proof turn_is_free(table, before, lines, store, mailbox, message.match_key())
-    if message.match_key() is some(key) {
-      lines.update(mailbox, key, store.oldest_serial(mailbox, key))
-    }
-
-    proof stays_in_step(table, before, lines_before, store, lines, mailbox, message.match_key())
-    proof takes_one_more(
-      mailboxes,
-      done,
-      matched,
-      wanted,
-      old store,
-      messages,
-      before,
-      message,
-      store,
-    )
-    messages.push(message)
-  }
-
-  messages
-}
-
 // Takes back all of a key's waiting messages, from every mailbox, in the order that they were sent.
 // Nothing fires, and the key can be used again.
 pub fn Joins.withdraw(edit self, key: M.MatchKey) -> List<M> {
@@ -529,142 +327,4 @@ pub fn Joins.into_waiting(take self) -> List<M> {
   claim are_grouped(result)
 
   (take @store).into_list()
-}
-
-// The claims above are written in terms of these definitions, which are never compiled.
-
-pub spec fn Joins.declared(self) -> [Reaction<Label, M.Mailbox>] { @reactions.declared() }
-
-// The mailboxes that the reaction at a position marks as matched.
-pub spec fn Joins.matched_in(self, at: Int) -> Set<M.Mailbox> {
-  require 0 <= at < @declared().size
-
-  @reactions.matched_in(at)
-}
-
-pub spec fn Joins.has_reactions_of(self, other: Joins<Label, M>) -> Bool {
-  identical(@reactions, other.reactions)
-}
-
-// The messages that are waiting in a mailbox, oldest first.
-pub spec fn Joins.messages_in(self, mailbox: M.Mailbox) -> [M] { @store.messages_in(mailbox) }
-
-// The same, once a message has arrived and before anything fires.
-pub spec fn Joins.messages_with(self, sent: M, mailbox: M.Mailbox) -> [M] {
-  @store.messages_with(sent, mailbox)
-}
-
-// The position of the earliest reaction that can fire once a message has arrived.
-pub spec fn Joins.winner(self, sent: M) -> Int? {
-  range_list(0, @declared().size).find_where(at => @can_fire_with(sent, at))
-}
-
-pub spec fn Joins.can_fire_with(self, sent: M, at: Int) -> Bool {
-  0 <= at < @declared().size
-    and (every mailbox in @declared()[at].mailboxes { @messages_with(sent, mailbox).size > 0 })
-    and (@matched_in(at).size == 0 or any key: M.MatchKey { @is_complete_with(sent, at, key) })
-}
-
-// Whether each of a reaction's matched mailboxes has a message with a key, once one has arrived.
-pub spec fn Joins.is_complete_with(self, sent: M, at: Int, key: M.MatchKey) -> Bool {
-  require 0 <= at < @declared().size
-
-  every mailbox in @matched_in(at) { with_key(@messages_with(sent, mailbox), key).size > 0 }
-}
-
-// Whether a key is complete, and every other complete key needs a message that was sent after all
-// of this one's. The store gives a later message a higher serial.
-pub spec fn Joins.goes_first(self, sent: M, at: Int, key: M.MatchKey) -> Bool {
-  require 0 <= at < @declared().size
-
-  @is_complete_with(sent, at, key) and every other: M.MatchKey {
-    if other != key and @is_complete_with(sent, at, other) { @goes_before(sent, at, key, other) }
-  }
-}
-
-spec fn Joins.goes_before(self, sent: M, at: Int, key: M.MatchKey, other: M.MatchKey) -> Bool {
-  require 0 <= at < @declared().size
-
-  any late in @matched_in(at) {
-    every mailbox in @matched_in(at) {
-      @store.oldest_with(sent, mailbox, key) is some(ours)
-        and @store.oldest_with(sent, late, other) is some(theirs)
-        and ours < theirs
-    }
-  }
-}
-
-// message.stet defines the rest. Stet has no alias for a function, so these give them to users.
-
-pub spec fn addressed_to<M: Message>(messages: [M], mailbox: M.Mailbox) -> [M] {
-  message.addressed_to(messages, mailbox)
-}
-
-pub spec fn with_key<M: Message>(messages: [M], key: M.MatchKey) -> [M] {
-  message.with_key(messages, key)
-}
-
-pub spec fn without_key<M: Message>(messages: [M], key: M.MatchKey) -> [M] {
-  message.without_key(messages, key)
-}
-
-pub spec fn are_grouped<M: Message>(messages: [M]) -> Bool { message.are_grouped(messages) }
-
-pub spec fn takes_oldest<M: Message>(
-  before: [M],
-  wanted: M.MatchKey?,
-  taken: M,
-  after: [M],
-) -> Bool {
-  message.takes_oldest(before, wanted, taken, after)
-}
-
-pub spec fn keeps_places<M: Message>(before: [M], key: M.MatchKey, after: [M]) -> Bool {
-  message.keeps_places(before, key, after)
-}
-
-pub spec fn is_amended<M: Message>(
-  before: [M],
-  mailbox: M.Mailbox,
-  key: M.MatchKey,
-  misfiled: [M],
-  after: [M],
-) -> Bool {
-  message.is_amended(before, mailbox, key, misfiled, after)
-}
-
-// Whether each reaction has a bookmark, at one of its own mailboxes.
-spec fn are_in_range<Label: Owned, Mailbox: Owned>(
-  bookmarks: [Size],
-  declared: [Reaction<Label, Mailbox>],
-) -> Bool {
-  bookmarks.size == declared.size
-    and every at, reaction in declared { bookmarks[at] < reaction.mailboxes.size }
-}
-
-spec fn can_fire<Label: Owned, M: Message>(
-  table: ReactionTable<Label, M.Mailbox>,
-  store: Store<M>,
-  at: Int,
-) -> Bool {
-  require 0 <= at < table.declared().size
-
-  matched = table.matched_in(at)
-  have_messages(store, table.declared()[at].mailboxes)
-    and (has_none(matched) or any key: M.MatchKey { have_key(store, matched, key) })
-}
-
-// A `proved require` that read a Set's size would stop a user's `must not panic` from being proved.
-spec fn has_none<Mailbox: Key>(matched: Set<Mailbox>) -> Bool {
-  claim result == (matched.size == 0)
-
-  every mailbox in matched { not matched.has(mailbox) }
-}
-
-spec fn have_key<M: Message>(store: Store<M>, mailboxes: Set<M.Mailbox>, key: M.MatchKey) -> Bool {
-  every mailbox in mailboxes { store.oldest(mailbox, key) is not none }
-}
-
-spec fn have_messages<M: Message>(store: Store<M>, mailboxes: [M.Mailbox]) -> Bool {
-  every mailbox in mailboxes { store.messages_in(mailbox).size > 0 }
 }
