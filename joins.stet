@@ -12,7 +12,8 @@ pub module
 must only panic explicitly
 
 part search, terms
-part proofs/joins
+part proofs/joins, proofs/sending, proofs/firing, proofs/moving_back
+part proofs/withdrawing, proofs/amending
 
 import sorted { Entry }
 import ./lines { Lines, moved }
