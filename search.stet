@@ -27,10 +27,10 @@ fn line_up<Label: Owned, M: Message>(
     invariant are_watching(table, store, lines)
     invariant every each in 0..table.declared().size {
       every other: M.MatchKey {
-        if other == key and table.matched_in(each).has(filled) and not positions[..done].has(each) {
-          lines.turn(each, other) is none
-        } else {
+        if positions[..done].has(each) {
           is_in_step(table.matched_in(each), store, lines, each, other)
+        } else {
+          is_in_step_but_for(table.matched_in(each), store, lines, each, other, filled, key)
         }
       }
     }

@@ -98,7 +98,7 @@ proof fn takes_one_more<M: Message>(
   require message.mailbox() == mailboxes[done]
   require takes_oldest(
     before.messages_in(mailboxes[done]),
-    if matched.has(mailboxes[done]) { wanted } else { none },
+    wanted_in(mailboxes[done], matched, wanted),
     message,
     after.messages_in(mailboxes[done]),
   )
@@ -131,7 +131,7 @@ proof fn Joins.settles(
     is_within(after.messages_in(mailbox), @messages_in(mailbox))
   } by {
     if named.find(mailbox) is some(i) {
-      spec key = if @matched_in(at).has(mailbox) { wanted } else { none }
+      spec key = wanted_in(mailbox, @matched_in(at), wanted)
       if mailbox == sent.mailbox() {
         takes_newest(@messages_in(mailbox), sent, key, taken[i], after.messages_in(mailbox))
       } else {

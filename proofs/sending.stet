@@ -43,13 +43,27 @@ spec fn awaits_key<Label: Owned, M: Message>(
     and are_watching(table, store, lines)
     and every at in 0..table.declared().size {
       every other: M.MatchKey {
-        if other == key and table.matched_in(at).has(filled) {
-          lines.turn(at, other) is none
-        } else {
-          is_in_step(table.matched_in(at), store, lines, at, other)
-        }
+        is_in_step_but_for(table.matched_in(at), store, lines, at, other, filled, key)
       }
     }
+}
+
+// The same, for one key in one reaction's line. The key that has arrived isn't yet in any line that
+// matches the mailbox it filled, since it wasn't complete for those.
+spec fn is_in_step_but_for<M: Message>(
+  matched: Set<M.Mailbox>,
+  store: Store<M>,
+  lines: Lines<M.MatchKey, M.Mailbox>,
+  at: Int,
+  key: M.MatchKey,
+  filled: M.Mailbox,
+  arrived: M.MatchKey?,
+) -> Bool {
+  if key == arrived and matched.has(filled) {
+    lines.turn(at, key) is none
+  } else {
+    is_in_step(matched, store, lines, at, key)
+  }
 }
 
 // Whether a key's oldest message in this mailbox is newer than its oldest in any other.
@@ -75,11 +89,7 @@ proof fn Joins.arrival(self, sent: M, added: Store<M>) {
     @arrives_last(sent, added, key)
     prove every at in 0..@declared().size {
       every other: M.MatchKey {
-        if other == key and @matched_in(at).has(sent.mailbox()) {
-          @lines.turn(at, other) is none
-        } else {
-          is_in_step(@matched_in(at), added, @lines, at, other)
-        }
+        is_in_step_but_for(@matched_in(at), added, @lines, at, other, sent.mailbox(), key)
       }
     } by {
       @arrives_for(sent, added, at, other)
@@ -107,16 +117,15 @@ proof fn Joins.arrives_last(self, sent: M, added: Store<M>, key: M.MatchKey) {
 
 // The same as `arrival`, for one key in one reaction's line.
 proof fn Joins.arrives_for(self, sent: M, added: Store<M>, at: Int, key: M.MatchKey) {
+  spec arrived = if @is_first(sent) { sent.match_key() } else { none }
+
   require @is_joined_by(sent, added), 0 <= at < @declared().size
-  claim if @is_first(sent) and sent.match_key() == key and @matched_in(at).has(sent.mailbox()) {
-    @lines.turn(at, key) is none
-  } else {
-    is_in_step(@matched_in(at), added, @lines, at, key)
-  }
+
+  claim is_in_step_but_for(@matched_in(at), added, @lines, at, key, sent.mailbox(), arrived)
 
   one_in_step(@reactions, @store, @lines, at, key)
   @oldest_after(sent, added, key)
-  if not (@is_first(sent) and sent.match_key() == key and @matched_in(at).has(sent.mailbox())) {
+  if key != arrived or not @matched_in(at).has(sent.mailbox()) {
     same_step(@matched_in(at), @store, @lines, added, @lines, at, key)
   }
 }
@@ -131,11 +140,7 @@ proof fn all_await<Label: Owned, M: Message>(
   require is_newest(store, filled, key), are_watching(table, store, lines)
   require every at in 0..table.declared().size {
     every other: M.MatchKey {
-      if other == key and table.matched_in(at).has(filled) {
-        lines.turn(at, other) is none
-      } else {
-        is_in_step(table.matched_in(at), store, lines, at, other)
-      }
+      is_in_step_but_for(table.matched_in(at), store, lines, at, other, filled, key)
     }
   }
 
