@@ -224,6 +224,8 @@ fn take_serial<K: Key + Copy + Owned>(edit index: ShrinkingMap<K, Deque<Int>>, k
 
   edit serials = index.entries.get(key) else panic("a waiting message's key is in the index")
   serial = serials.first() else panic("a key in the index has a message")
+
+  // A deque goes with its last serial. Most have just one, so it saves time not to empty it first.
   if serials.size == 1 { _ = index.remove(key) } else { serials.pop_front() }
   serial
 }

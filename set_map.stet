@@ -1,5 +1,6 @@
 // A set for each key. Nothing is kept for an empty one, and each gives back room as its members go.
 
+import ./room { should_shrink }
 import ./shrinking_map { ShrinkingMap }
 
 // It's far lower than a ShrinkingMap's, since there may be a set for every message that's waiting.
@@ -10,7 +11,7 @@ pub type SetMap<K: Key + Copy + Owned, V: Key + Copy + Owned> { sets: ShrinkingM
 
 type Members<V: Key + Copy + Owned> {
   set: Set<V>,
-  peak: Size,  // The most that it has been seen to hold since it last shrank.
+  peak: Size,  // For `should_shrink`.
 }
 
 pub fn SetMap.new() -> SetMap<K, V> {
@@ -39,7 +40,6 @@ pub fn SetMap.add(edit self, key: K, value: V) -> Bool {
   @sets.entries.get_or_insert_by(key, () => Members { set: Set(), peak: 0 }).set.add(value)
 }
 
-// A set shrinks once three quarters of its members have gone, so the cost per removal is constant.
 pub fn SetMap.remove(edit self, key: K, value: V) {
   claim every each: K {
     every other: V {
@@ -48,16 +48,17 @@ pub fn SetMap.remove(edit self, key: K, value: V) {
   }
 
   edit members = @sets.entries.get(key) else return
-  if members.set.size == 1 {
+  before = members.set.size
+
+  // A set goes with its last member. Most have just one, so it saves time not to empty it first.
+  if before == 1 {
     if members.set.key_at(0) == value { _ = @sets.remove(key) }
     return
   }
 
-  members.peak = max(members.peak, members.set.size)
   members.set.swap_remove(value)
-  if members.peak >= least_to_shrink and members.set.size <= members.peak / 4 {
+  if should_shrink(edit members.peak, before, members.set.size, least_to_shrink) {
     members.set.shrink_to_fit()
-    members.peak = members.set.size
   }
 }
 

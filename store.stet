@@ -103,6 +103,9 @@ pub fn Store.add(edit self, take message: M) -> Bool {
 }
 
 // Takes a mailbox's oldest message with the wanted key, or if that's none, its oldest of all.
+//
+// Unlike a withdrawal or an amendment, it keeps a queue that it empties. Only a mailbox that some
+// reaction names is taken from, so these can't pile up, and the next send there needs no new queue.
 internal fn Store.take_oldest(edit self, mailbox: M.Mailbox, wanted: M.MatchKey?) -> M {
   proved require if wanted is some(key) {
     @oldest(mailbox, key) is not none
@@ -258,10 +261,18 @@ fn withdraw_from<M: Message>(
 
   edit queue = queues.entries.get(mailbox) else panic("the mailbox holds the key")
   withdrawn = queue.withdraw(key)
-
-  // A mailbox may be picked by its messages' key, and then it has to go when the key does.
-  if queue.count() == 0 { _ = queues.remove(mailbox) }
+  drop_if_empty(edit queues, mailbox, queue.count())
   withdrawn
+}
+
+// A mailbox may be picked by its messages' key, and then its queue has to go when the key does. The
+// caller passes the number of messages that are left there, to save looking the queue up again.
+inline fn drop_if_empty<M: Message>(
+  edit queues: ShrinkingMap<M.Mailbox, Queue<M>>,
+  mailbox: M.Mailbox,
+  left: Size,
+) {
+  if left == 0 { _ = queues.remove(mailbox) }
 }
 
 // Changes each of a key's messages in a mailbox. Any that then has another mailbox or key is
@@ -287,7 +298,7 @@ pub fn Store.amend(edit self, mailbox: M.Mailbox, key: M.MatchKey, change: fn(ed
   spec amended = queue
   if not misfiled.is_empty() and queue.oldest_serial(key) is none {
     @holders.remove(key, mailbox)
-    if queue.count() == 0 { _ = @queues.remove(mailbox) }
+    drop_if_empty(edit @queues, mailbox, queue.count())
   }
 
   prove every other: M.Mailbox {
