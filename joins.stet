@@ -54,7 +54,7 @@ pub unique type Joins<Label: Copy + Owned, M: Message> {
   reactions: ReactionTable<Label, M.Mailbox>,
   store: Store<M>,
   lines: Lines<M.MatchKey, M.Mailbox>,
-  // For each reaction, the position among its mailboxes where the last search for an empty one
+  // For each reaction, the place among its mailboxes where the last search for an empty one
   // stopped. The next resumes there, so filling a wide reaction doesn't keep going over full ones.
   bookmarks: List<Size>,
 }
@@ -184,11 +184,11 @@ pub fn Joins.send(edit self, take message: M) -> Firing<Label, M>? {
 
   // No reaction could fire before this call, so one can now only if this mailbox had no message, or
   // none with this key. Firing then takes this one, which is why a send never fires two.
-  is_first = @store.add(message)
+  is_alone = @store.add(message)
   spec added = @store
   proof start.arrival(sent, added)
   proof start.finds_winner(sent, added)
-  if not is_first { return none }
+  if not is_alone { return none }
   line_up(@reactions, @store, edit @lines, mailbox, key)
   at = try first_ready(@reactions, @store, @lines, edit @bookmarks, mailbox)
   prove winner == at

@@ -41,7 +41,7 @@ pub fn Lines.new() -> Lines<K, Mailbox> {
 
 // Returns the key whose turn it is, or none if no key is complete for the reaction.
 pub fn Lines.first(self, at: Int) -> read K? {
-  claim @is_first(at, result)
+  claim @is_at_head(at, result)
 
   (try @lines.get(at)).first()
 }
@@ -92,7 +92,7 @@ internal fn Lines.update(edit self, mailbox: Mailbox, key: K, oldest: Int?) {
     }
   }
 
-  claim @follows_update(old self, mailbox, key, oldest)
+  claim @has_moved_key(old self, mailbox, key, oldest)
 
   if oldest is some(serial) { @move_back(mailbox, key, serial) } else { @leave(mailbox, key) }
 }
@@ -104,16 +104,16 @@ fn Lines.move_back(edit self, mailbox: Mailbox, key: K, oldest: Int) {
     }
   }
 
-  claim @follows_update(old self, mailbox, key, oldest)
+  claim @has_moved_key(old self, mailbox, key, oldest)
 
   by_key = @watchers.get(mailbox) else return
-  watchers = by_key.get(key) else return
-  for at in watchers {
+  reactions = by_key.get(key) else return
+  for at in reactions {
     invariant every each: Int { @lines.has(each) == (old @lines).has(each) }
     invariant every each: Int {
       every other: K {
         turn_in(@lines, each, other)
-          == if other == key and watchers.has(each) and not _rest.has(each) {
+          == if other == key and reactions.has(each) and not _rest.has(each) {
             moved((old self).turn(each, key), oldest)
           } else {
             (old self).turn(each, other)
@@ -128,16 +128,16 @@ fn Lines.move_back(edit self, mailbox: Mailbox, key: K, oldest: Int) {
 
 // Takes a key out of each line that's watching a mailbox.
 fn Lines.leave(edit self, mailbox: Mailbox, key: K) {
-  claim @follows_update(old self, mailbox, key, none)
+  claim @has_moved_key(old self, mailbox, key, none)
 
   edit by_key = @watchers.get(mailbox) else return
-  watchers = by_key.remove_all(key)
-  for at in watchers {
+  reactions = by_key.remove_all(key)
+  for at in reactions {
     invariant every each: Int { @lines.has(each) == (old @lines).has(each) }
     invariant every each: Int {
       every other: K {
         turn_in(@lines, each, other)
-          == if other == key and watchers.has(each) and not _rest.has(each) {
+          == if other == key and reactions.has(each) and not _rest.has(each) {
             none
           } else {
             (old self).turn(each, other)
@@ -148,7 +148,7 @@ fn Lines.leave(edit self, mailbox: Mailbox, key: K) {
     invariant every each: Int {
       every other: K {
         every watched: Mailbox {
-          if other != key or not watchers.has(each) {
+          if other != key or not reactions.has(each) {
             is_watcher(@watchers, each, watched, other) == (old self).watches(each, watched, other)
           } else if is_watcher(@watchers, each, watched, other) {
             (old self).watches(each, watched, other) and watched != mailbox
@@ -250,7 +250,7 @@ pub spec fn Lines.watches(self, at: Int, mailbox: Mailbox, key: K) -> Bool {
 }
 
 // Whether a key has the lowest turn in a reaction's line, or if it's none, that the line is empty.
-pub spec fn Lines.is_first(self, at: Int, first: K?) -> Bool {
+pub spec fn Lines.is_at_head(self, at: Int, first: K?) -> Bool {
   if first is some(key) {
     @turn(at, key) is some(lowest) and every other: K {
       if other != key and @turn(at, other) is some(turn) { lowest < turn }
@@ -261,7 +261,7 @@ pub spec fn Lines.is_first(self, at: Int, first: K?) -> Bool {
 }
 
 // Whether just this key has moved, in just the lines that were watching the mailbox.
-pub spec fn Lines.follows_update(
+pub spec fn Lines.has_moved_key(
   self,
   before: Lines<K, Mailbox>,
   mailbox: Mailbox,

@@ -65,7 +65,7 @@ internal fn Queue.push(edit self, take message: M, edit next_serial: Int) {
 internal fn Queue.take_oldest(edit self) -> M {
   proved require @items().size > 0
   claim identical([result] + @items(), (old self).items())
-  claim @follows_removal(old self, result)
+  claim @has_dropped_serial_of(old self, result)
 
   if @plain.pop_front() is some(message) { return message }
   oldest = @numbered.pop_first() else panic("the queue has a message")
@@ -78,7 +78,7 @@ pub fn Queue.take_with_key(edit self, key: M.MatchKey) -> Entry<Int, M>? {
   claim (result is none) == (with_key((old self).items(), key).size == 0)
   claim if result is some(entry) {
     takes_oldest((old self).items(), key, entry.value, @items())
-      and @follows_removal(old self, entry.value)
+      and @has_dropped_serial_of(old self, entry.value)
       and identical([entry] + @entries_with(key), (old self).entries_with(key))
   } else {
     identical(self, old self)
@@ -309,7 +309,7 @@ pub spec fn Queue.is_below(self, limit: Int) -> Bool {
 }
 
 // Whether the taken message's key has lost its oldest serial, and nothing else has changed serial.
-pub spec fn Queue.follows_removal(self, before: Queue<M>, taken: M) -> Bool {
+pub spec fn Queue.has_dropped_serial_of(self, before: Queue<M>, taken: M) -> Bool {
   (every key: M.MatchKey {
     if taken.match_key() == key {
       before.serials_for(key).size > 0 and @serials_for(key) == before.serials_for(key)[1..]

@@ -1,5 +1,7 @@
 // How a send finds the reaction that it lets fire, and takes that reaction's messages. `Joins.send`
 // calls `line_up`, `first_ready` and `take_messages`, in that order.
+//
+// `at` is always a reaction's position in the table, and `place` a mailbox's among a reaction's.
 part of joins
 
 // Puts a key in line for each reaction that its first message in a mailbox has made it complete
@@ -57,8 +59,8 @@ fn completes<M: Message>(
   for distance in 1..matched.size {
     invariant every mailbox in matched {
       if mailbox != filled
-          and matched.position(mailbox) is some(at)
-          and start - distance < at < start + distance {
+          and matched.position(mailbox) is some(place)
+          and start - distance < place < start + distance {
         store.oldest(mailbox, key) is not none
       }
     }
@@ -75,10 +77,10 @@ fn completes<M: Message>(
 fn lacks_key<M: Message>(
   store: Store<M>,
   matched: Set<M.Mailbox>,
-  at: Int,
+  place: Int,
   key: M.MatchKey,
 ) -> Bool {
-  0 <= at < matched.size and store.oldest_serial(matched.key_at(at), key) is none
+  0 <= place < matched.size and store.oldest_serial(matched.key_at(place), key) is none
 }
 
 // Returns the position of the earliest reaction that names the mailbox just filled, and can fire.
@@ -131,14 +133,14 @@ fn search_for_empty<M: Message>(
   proved require store.messages_in(filled).size > 0
   proved require bookmark < mailboxes.size
   claim (result is none) == have_messages(store, mailboxes)
-  claim if result is some(at) { at < mailboxes.size }
+  claim if result is some(place) { place < mailboxes.size }
 
-  var at = bookmark
+  var place = bookmark
   for front, mailbox in mailboxes {
-    if is_empty(store, mailbox, filled) { return at }
-    resumed = mailboxes.get(at) else panic("a bookmark is at one of its mailboxes")
-    if at != front and is_empty(store, resumed, filled) { return at }
-    at = if at + 1 < mailboxes.size { at + 1 } else { 0 }
+    if is_empty(store, mailbox, filled) { return place }
+    resumed = mailboxes.get(place) else panic("a bookmark is at one of its mailboxes")
+    if place != front and is_empty(store, resumed, filled) { return place }
+    place = if place + 1 < mailboxes.size { place + 1 } else { 0 }
   }
 
   none

@@ -83,7 +83,7 @@ pub fn Store.add(edit self, take message: M) -> Bool {
 
   mailbox = message.mailbox()
   edit queue = @queues.entries.get_or_insert_by(mailbox, () => Queue.new())
-  is_first = if message.match_key() is some(key) {
+  is_alone = if message.match_key() is some(key) {
     @holders.add(key, mailbox)
   } else {
     queue.count() == 0
@@ -98,8 +98,8 @@ pub fn Store.add(edit self, take message: M) -> Bool {
     }
   }
 
-  proof stay_apart(old @queues, @queues, sent.match_key(), old @next_serial)
-  is_first
+  proof apart_after_adding(old @queues, @queues, sent.match_key(), old @next_serial)
+  is_alone
 }
 
 // Takes a mailbox's oldest message with the wanted key, or if that's none, its oldest of all.
@@ -121,7 +121,7 @@ internal fn Store.take_oldest(edit self, mailbox: M.Mailbox, wanted: M.MatchKey?
   claim result.mailbox() == mailbox
   claim wanted is none or result.match_key() == wanted
 
-  claim @follows_taking(old self, mailbox, result.match_key())
+  claim @has_lost_oldest(old self, mailbox, result.match_key())
 
   edit queue = @queues.entries.get(mailbox) else panic("a ready reaction's mailbox has a message")
   spec before = queue
@@ -141,7 +141,7 @@ internal fn Store.take_oldest(edit self, mailbox: M.Mailbox, wanted: M.MatchKey?
   }
 
   proof changes_one_queue(old @queues, @queues, mailbox, message.match_key())
-  proof fewer_stay_apart(old @queues, @queues, mailbox, message.match_key())
+  proof apart_after_losing(old @queues, @queues, mailbox, message.match_key())
   proof {
     (old self).holders_follow(@queues, @holders, mailbox, message.match_key())
   }
@@ -212,7 +212,7 @@ pub fn Store.withdraw(edit self, key: M.MatchKey) -> List<Entry<Int, M>> {
     (old self).others_stay_home(each, key, queued(@queues, each))
   }
 
-  proof others_stay_apart(old @queues, @queues, key)
+  proof apart_after_withdrawing(old @queues, @queues, key)
   spec unsorted = withdrawn
   withdrawn.sort_by(entry => entry.key)
   prove every each: M.Mailbox {
@@ -287,7 +287,7 @@ pub fn Store.amend(edit self, mailbox: M.Mailbox, key: M.MatchKey, change: fn(ed
   claim if @oldest(mailbox, key) == (old self).oldest(mailbox, key) {
     @has_oldest_of(old self)
   } else {
-    @follows_taking(old self, mailbox, key)
+    @has_lost_oldest(old self, mailbox, key)
   }
 
   claim (old self).oldest(mailbox, key) is not none or identical(self, old self)
@@ -318,7 +318,7 @@ pub fn Store.amend(edit self, mailbox: M.Mailbox, key: M.MatchKey, change: fn(ed
   prove left.size + misfiled.size == had.size
   prove @holders.has(key, mailbox) == (left.size > 0)
   proof first_is_no_older(had, left)
-  proof fewer_stay_apart(old @queues, @queues, mailbox, key)
+  proof apart_after_losing(old @queues, @queues, mailbox, key)
   proof { (old self).holders_follow(@queues, @holders, mailbox, key) }
   proof @keeps_other_oldest(old self, mailbox, key)
   misfiled
@@ -434,16 +434,17 @@ pub spec fn Store.lists_as_sent(self, key: M.MatchKey, entries: [Entry<Int, M>])
     }
 }
 
-// Whether only the taken key has a different oldest message in any mailbox, and that's a newer one.
-pub spec fn Store.follows_taking(
+// Whether `loser` has lost its oldest message in this mailbox, to a firing or an amendment, and no
+// other oldest message has changed. If it's none, as for a message with no key, none has at all.
+pub spec fn Store.has_lost_oldest(
   self,
   before: Store<M>,
   mailbox: M.Mailbox,
-  taken: M.MatchKey?,
+  loser: M.MatchKey?,
 ) -> Bool {
   every each: M.Mailbox {
     every key: M.MatchKey {
-      if each == mailbox and taken == key {
+      if each == mailbox and loser == key {
         before.oldest(each, key) is some(gone)
           and (if @oldest(each, key) is some(next) { next > gone })
       } else {
@@ -493,6 +494,7 @@ spec fn from_mailbox<M: Message>(entries: [Entry<Int, M>], mailbox: M.Mailbox) -
   entries.filter(entry => entry.value.mailbox() == mailbox)
 }
 
+// Whether no two keys share a serial.
 spec fn are_apart<M: Message>(queues: ShrinkingMap<M.Mailbox, Queue<M>>) -> Bool {
   every mailbox: M.Mailbox {
     every key: M.MatchKey {

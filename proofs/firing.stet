@@ -13,7 +13,7 @@ proof fn Joins.first_in_line(
 ) {
   require @is_joined_by(sent, added), 0 <= at < @declared().size, can_fire(@reactions, added, at)
   require are_in_step(@reactions, added, lines)
-  require if @matched_in(at).size == 0 { wanted is none } else { lines.is_first(at, wanted) }
+  require if @matched_in(at).size == 0 { wanted is none } else { lines.is_at_head(at, wanted) }
   claim (wanted is none) == (@matched_in(at).size == 0)
   claim if wanted is some(key) {
     have_key(added, @matched_in(at), key) and @goes_first(sent, at, key)
@@ -40,7 +40,7 @@ proof fn Joins.ahead_in_line(
   key: M.MatchKey,
   other: M.MatchKey,
 ) {
-  require @is_joined_by(sent, added), 0 <= at < @declared().size, lines.is_first(at, key)
+  require @is_joined_by(sent, added), 0 <= at < @declared().size, lines.is_at_head(at, key)
   require is_in_step(@matched_in(at), added, lines, at, key)
   require is_in_step(@matched_in(at), added, lines, at, other)
   claim if other != key and have_key(added, @matched_in(at), other) {

@@ -9,11 +9,11 @@ proof fn turn_is_free<Label: Owned, M: Message>(
   lines: Lines<M.MatchKey, M.Mailbox>,
   after: Store<M>,
   mailbox: M.Mailbox,
-  taken: M.MatchKey?,
+  loser: M.MatchKey?,
 ) {
-  require are_in_step(table, before, lines), after.follows_taking(before, mailbox, taken)
+  require are_in_step(table, before, lines), after.has_lost_oldest(before, mailbox, loser)
   claim every at: Int {
-    if taken is some(key)
+    if loser is some(key)
         and after.oldest(mailbox, key) is not none
         and lines.watches(at, mailbox, key) {
       every other: M.MatchKey {
@@ -22,7 +22,7 @@ proof fn turn_is_free<Label: Owned, M: Message>(
     }
   }
 
-  if taken is some(key) {
+  if loser is some(key) {
     prove every at in 0..table.declared().size {
       every other: M.MatchKey {
         other == key
@@ -47,7 +47,7 @@ proof fn has_own_turn<M: Message>(
   key: M.MatchKey,
   other: M.MatchKey,
 ) {
-  require is_in_step(matched, before, lines, at, other), after.follows_taking(before, mailbox, key)
+  require is_in_step(matched, before, lines, at, other), after.has_lost_oldest(before, mailbox, key)
   claim other == key
     or lines.turn(at, other) is none
     or lines.turn(at, other) != after.oldest(mailbox, key)
@@ -67,11 +67,11 @@ proof fn stays_in_step<Label: Owned, M: Message>(
   after: Store<M>,
   lines: Lines<M.MatchKey, M.Mailbox>,
   mailbox: M.Mailbox,
-  taken: M.MatchKey?,
+  loser: M.MatchKey?,
 ) {
-  require are_in_step(table, before, lines_before), after.follows_taking(before, mailbox, taken)
-  require if taken is some(key) {
-    lines.follows_update(lines_before, mailbox, key, after.oldest(mailbox, key))
+  require are_in_step(table, before, lines_before), after.has_lost_oldest(before, mailbox, loser)
+  require if loser is some(key) {
+    lines.has_moved_key(lines_before, mailbox, key, after.oldest(mailbox, key))
   } else {
     identical(lines, lines_before)
   }
@@ -82,7 +82,7 @@ proof fn stays_in_step<Label: Owned, M: Message>(
   prove every at in 0..table.declared().size {
     every key: M.MatchKey { is_in_step(table.matched_in(at), after, lines, at, key) }
   } by {
-    one_stays_in_step(table, before, lines_before, after, lines, mailbox, taken, at, key)
+    one_stays_in_step(table, before, lines_before, after, lines, mailbox, loser, at, key)
   }
 
   all_in_step(table, after, lines)
@@ -96,13 +96,13 @@ proof fn one_stays_in_step<Label: Owned, M: Message>(
   after: Store<M>,
   lines: Lines<M.MatchKey, M.Mailbox>,
   mailbox: M.Mailbox,
-  taken: M.MatchKey?,
+  loser: M.MatchKey?,
   at: Int,
   key: M.MatchKey,
 ) {
-  require are_in_step(table, before, lines_before), after.follows_taking(before, mailbox, taken)
-  require if taken is some(gone) {
-    lines.follows_update(lines_before, mailbox, gone, after.oldest(mailbox, gone))
+  require are_in_step(table, before, lines_before), after.has_lost_oldest(before, mailbox, loser)
+  require if loser is some(gone) {
+    lines.has_moved_key(lines_before, mailbox, gone, after.oldest(mailbox, gone))
   } else {
     identical(lines, lines_before)
   }
@@ -111,7 +111,7 @@ proof fn one_stays_in_step<Label: Owned, M: Message>(
   claim is_in_step(table.matched_in(at), after, lines, at, key)
 
   one_in_step(table, before, lines_before, at, key)
-  if taken == key and table.matched_in(at).has(mailbox) {
+  if loser == key and table.matched_in(at).has(mailbox) {
     moves_in_step(table.matched_in(at), before, lines_before, after, lines, mailbox, at, key)
   } else {
     same_step(table.matched_in(at), before, lines_before, after, lines, at, key)
@@ -130,8 +130,8 @@ proof fn moves_in_step<M: Message>(
   key: M.MatchKey,
 ) {
   require is_in_step(matched, before, lines_before, at, key), matched.has(mailbox)
-  require after.follows_taking(before, mailbox, key)
-  require lines.follows_update(lines_before, mailbox, key, after.oldest(mailbox, key))
+  require after.has_lost_oldest(before, mailbox, key)
+  require lines.has_moved_key(lines_before, mailbox, key, after.oldest(mailbox, key))
   claim is_in_step(matched, after, lines, at, key)
 
   prove lines.turn(at, key) == moved(lines_before.turn(at, key), after.oldest(mailbox, key))

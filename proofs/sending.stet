@@ -14,7 +14,7 @@ spec fn Joins.is_joined_by(self, sent: M, added: Store<M>) -> Bool {
 }
 
 // Whether a message will be the only one in its mailbox, or the only one there with its key.
-spec fn Joins.is_first(self, sent: M) -> Bool {
+spec fn Joins.arrives_alone(self, sent: M) -> Bool {
   if sent.match_key() is some(key) {
     @store.oldest(sent.mailbox(), key) is none
   } else {
@@ -76,7 +76,7 @@ spec fn is_newest<M: Message>(store: Store<M>, filled: M.Mailbox, key: M.MatchKe
 // Adding a message leaves the lines as `line_up` needs to find them.
 proof fn Joins.arrival(self, sent: M, added: Store<M>) {
   require @is_joined_by(sent, added)
-  claim if @is_first(sent) and sent.match_key() is some(key) {
+  claim if @arrives_alone(sent) and sent.match_key() is some(key) {
     awaits_key(@reactions, added, @lines, sent.mailbox(), key)
   } else {
     are_in_step(@reactions, added, @lines)
@@ -84,7 +84,7 @@ proof fn Joins.arrival(self, sent: M, added: Store<M>) {
 
   prove are_watching(@reactions, added, @lines)
 
-  if @is_first(sent) and sent.match_key() is some(key) {
+  if @arrives_alone(sent) and sent.match_key() is some(key) {
     // The new message has the highest serial, so it sets the key's turn.
     @arrives_last(sent, added, key)
     prove every at in 0..@declared().size {
@@ -108,7 +108,7 @@ proof fn Joins.arrival(self, sent: M, added: Store<M>) {
 }
 
 proof fn Joins.arrives_last(self, sent: M, added: Store<M>, key: M.MatchKey) {
-  require @is_joined_by(sent, added), @is_first(sent), sent.match_key() == key
+  require @is_joined_by(sent, added), @arrives_alone(sent), sent.match_key() == key
   claim is_newest(added, sent.mailbox(), key)
 
   @oldest_after(sent, added, key)
@@ -117,7 +117,7 @@ proof fn Joins.arrives_last(self, sent: M, added: Store<M>, key: M.MatchKey) {
 
 // The same as `arrival`, for one key in one reaction's line.
 proof fn Joins.arrives_for(self, sent: M, added: Store<M>, at: Int, key: M.MatchKey) {
-  spec arrived = if @is_first(sent) { sent.match_key() } else { none }
+  spec arrived = if @arrives_alone(sent) { sent.match_key() } else { none }
 
   require @is_joined_by(sent, added), 0 <= at < @declared().size
 
@@ -152,7 +152,7 @@ proof fn Joins.finds_winner(self, sent: M, added: Store<M>) {
   require @is_joined_by(sent, added)
   claim every at in 0..@declared().size {
     if can_fire(@reactions, added, at) {
-      @is_first(sent) and @declared()[at].mailboxes.has(sent.mailbox())
+      @arrives_alone(sent) and @declared()[at].mailboxes.has(sent.mailbox())
     }
   } by {
     @enables(sent, added, at)

@@ -33,7 +33,7 @@ proof fn Store.key_is_below(self, mailbox: M.Mailbox, key: M.MatchKey) {
 }
 
 // A serial that's higher than all the others can go to any one key.
-proof fn stay_apart<M: Message>(
+proof fn apart_after_adding<M: Message>(
   before: ShrinkingMap<M.Mailbox, Queue<M>>,
   after: ShrinkingMap<M.Mailbox, Queue<M>>,
   owner: M.MatchKey?,
@@ -101,7 +101,8 @@ proof fn Store.keeps_other_oldest(self, before: Store<M>, mailbox: M.Mailbox, lo
   }
 }
 
-proof fn others_stay_apart<M: Message>(
+// One key has lost all of its serials, in every mailbox.
+proof fn apart_after_withdrawing<M: Message>(
   before: ShrinkingMap<M.Mailbox, Queue<M>>,
   after: ShrinkingMap<M.Mailbox, Queue<M>>,
   gone: M.MatchKey,
@@ -117,7 +118,8 @@ proof fn others_stay_apart<M: Message>(
   claim are_apart(after)
 }
 
-proof fn fewer_stay_apart<M: Message>(
+// One key has lost some of its serials in one mailbox, to a firing or an amendment.
+proof fn apart_after_losing<M: Message>(
   before: ShrinkingMap<M.Mailbox, Queue<M>>,
   after: ShrinkingMap<M.Mailbox, Queue<M>>,
   mailbox: M.Mailbox,

@@ -42,7 +42,7 @@ proof fn leaves_one_more<M: Message>(
   message: M,
 ) {
   require has_left(start, before, key, messages),
-    after.follows_update(before, message.mailbox(), key, none)
+    after.has_moved_key(before, message.mailbox(), key, none)
   claim has_left(start, after, key, messages + [message])
 }
 
