@@ -1,49 +1,14 @@
-import joins { Joins, KeyedReaction, Message, Reaction }
-
-type Inbox = payments | parcels | couriers | cancellations | auditors
-
-// An event is written as in "payment A1". The capital letter, if there is one, is its key.
-data Event { words: Text }
-
-Event is Message {
-  fn mailbox(self) -> Inbox {
-    Inbox.from_name("{@words.cut(' ').0}s") else panic("'{@words}' begins with no mailbox")
-  }
-
-  fn match_key(self) -> Char? { @words.chars.first_where(letter => letter is 'A'..='Z') }
-}
-
-type Orders = Joins<Text, Event>
-type Rule = KeyedReaction<Text, Inbox>
+import joins { Joins, Message, Reaction }
+import ./orders { Inbox, Orders, Rule, describe, fire, queue, restock, ship }
 
 const pair = Rule { label: "pair", mailboxes: [:matched(:payments), :matched(:parcels)] }
-
-const ship = Rule {
-  label: "ship",
-  mailboxes: [:matched(:payments), :matched(:parcels), :unmatched(:couriers)],
-}
-
 const refund = Rule { label: "refund", mailboxes: [:matched(:payments), :matched(:cancellations)] }
 const audit = Rule { label: "audit", mailboxes: [:unmatched(:payments), :unmatched(:auditors)] }
-const restock = Rule { label: "restock", mailboxes: [:unmatched(:parcels), :unmatched(:couriers)] }
-
-fn words_of(events: [Event]) -> Text { events.map(event => event.words).join(", ") }
-
-// Sends some events, of which none may fire a reaction.
-fn queue(edit orders: Orders, events: Str) {
-  for words in events.split_text(", ") { expect orders.send(Event { words }) is none }
-}
-
-// Sends an event, and describes what it fires.
-fn fire(edit orders: Orders, words: Str) -> Text {
-  firing = orders.send(Event { words }) else return "nothing"
-  "{firing.label}: {words_of(firing.messages)}"
-}
 
 test "one key's messages in a mailbox can be counted and listed" {
   var orders = Orders.new([])
   queue(edit orders, "payment 1, payment A1, payment B, payment 2, parcel A, payment A2")
-  expect words_of(orders.waiting_with_key(:payments, 'A')) == "payment A1, payment A2"
+  expect describe(orders.waiting_with_key(:payments, 'A')) == "payment A1, payment A2"
   expect orders.waiting_count_with_key(:payments, 'A') == 2
   for (inbox, key) in [(Inbox.parcels, 'B'), (Inbox.couriers, 'A')] {
     expect orders.waiting_with_key(inbox, key).is_empty()
@@ -54,9 +19,9 @@ test "one key's messages in a mailbox can be counted and listed" {
 test "looking and ending include messages with keys, oldest first" {
   var orders = Orders.new([])
   queue(edit orders, "payment 1, payment B, parcel A, payment 2, payment A")
-  expect words_of(orders.waiting(:payments)) == "payment 1, payment B, payment 2, payment A"
+  expect describe(orders.waiting(:payments)) == "payment 1, payment B, payment 2, payment A"
   expect orders.waiting_count(:payments) == 4
-  expect words_of(orders.into_waiting()) == "payment 1, payment B, payment 2, payment A, parcel A"
+  expect describe(orders.into_waiting()) == "payment 1, payment B, payment 2, payment A, parcel A"
 }
 
 test "a reaction with no matched mailbox takes the oldest messages, whatever their keys" {
@@ -64,25 +29,25 @@ test "a reaction with no matched mailbox takes the oldest messages, whatever the
   queue(edit orders, "payment 1, payment A1, payment 2, payment A2")
   expect fire(edit orders, "parcel A") == "ship: payment 1, parcel A"
   expect fire(edit orders, "parcel B") == "ship: payment A1, parcel B"
-  expect words_of(orders.waiting_with_key(:payments, 'A')) == "payment A2"
+  expect describe(orders.waiting_with_key(:payments, 'A')) == "payment A2"
   expect fire(edit orders, "parcel A") == "ship: payment 2, parcel A"
 }
 
 test "a withdrawal returns a key's messages in the order sent, and leaves the others in theirs" {
   var orders = Orders.new([])
   queue(edit orders, "parcel A1, payment B, payment A1, payment 1, parcel A2, payment C")
-  expect words_of(orders.withdraw('A')) == "parcel A1, payment A1, parcel A2"
+  expect describe(orders.withdraw('A')) == "parcel A1, payment A1, parcel A2"
   expect orders.withdraw('A').is_empty() and orders.withdraw('Z').is_empty()
 
   queue(edit orders, "payment A2")
-  expect words_of(orders.into_waiting()) == "payment B, payment 1, payment C, payment A2"
+  expect describe(orders.into_waiting()) == "payment B, payment 1, payment C, payment A2"
 }
 
 test "a message that was withdrawn can't fire, and one that fired can't be withdrawn" {
   var orders = Orders.new([Reaction { label: "ship", mailboxes: [:payments, :parcels] }])
   queue(edit orders, "payment A1, payment A2")
   expect fire(edit orders, "parcel A1") == "ship: payment A1, parcel A1"
-  expect words_of(orders.withdraw('A')) == "payment A2"
+  expect describe(orders.withdraw('A')) == "payment A2"
   queue(edit orders, "parcel A2")
 }
 
@@ -90,9 +55,9 @@ test "a parcel meets its own key's oldest payment" {
   var orders = Orders.with_keys([pair])
   queue(edit orders, "payment A1, payment B1, payment A2, payment B2, parcel C")
   expect fire(edit orders, "parcel B") == "pair: payment B1, parcel B"
-  expect words_of(orders.waiting(:payments)) == "payment A1, payment A2, payment B2"
+  expect describe(orders.waiting(:payments)) == "payment A1, payment A2, payment B2"
   expect orders.waiting_count_with_key(:payments, 'A') == 2
-  expect words_of(orders.waiting_with_key(:payments, 'A')) == "payment A1, payment A2"
+  expect describe(orders.waiting_with_key(:payments, 'A')) == "payment A1, payment A2"
   expect orders.waiting_count_with_key(:payments, 'C') == 0
 }
 
@@ -121,8 +86,8 @@ test "a message with no key is only taken from an unmatched mailbox, and holds n
   expect fire(edit orders, "auditor 1") == "audit: payment, auditor 1"
   expect fire(edit orders, "auditor 2") == "audit: payment A, auditor 2"
   queue(edit orders, "parcel A")
-  expect words_of(orders.waiting(:parcels)) == "parcel, parcel A"
-  expect words_of(orders.waiting(:payments)) == "payment C"
+  expect describe(orders.waiting(:parcels)) == "parcel, parcel A"
+  expect describe(orders.waiting(:payments)) == "payment C"
 }
 
 // Its type leaves `match_key` out.
@@ -151,7 +116,7 @@ test "the reaction that was declared first wins, whether or not it matches" {
 test "a key that's withdrawn and used again goes to the back of the line" {
   var orders = Orders.with_keys([ship])
   queue(edit orders, "parcel A1, payment B, payment A1, parcel A2, parcel B")
-  expect words_of(orders.withdraw('A')) == "parcel A1, payment A1, parcel A2"
+  expect describe(orders.withdraw('A')) == "parcel A1, payment A1, parcel A2"
   expect orders.withdraw('A').is_empty()
   queue(edit orders, "payment A2, parcel A3")
   expect fire(edit orders, "courier 1") == "ship: payment B, parcel B, courier 1"
