@@ -84,6 +84,15 @@ test "an order whose parcel is handed back takes the turn of its next one, or le
   expect fire(edit orders, "parcel A3") == "ship: payment A, parcel A3, courier 2"
 }
 
+test "a parcel that's given a waiting order's key fires nothing until it's sent again" {
+  var orders = Orders.with_keys([ship])
+  queue(edit orders, "payment B, courier 1, parcel A")
+  expect misfile(edit orders, "parcel A", "parcel B") == "parcel B"
+  expect orders.waiting(:parcels).is_empty()
+  expect describe(orders.waiting(:payments) + orders.waiting(:couriers)) == "payment B, courier 1"
+  expect fire(edit orders, "parcel B") == "ship: payment B, parcel B, courier 1"
+}
+
 test "the failure says what happened" {
   expect "{Misfiled { messages: [Event { words: "parcel B" }] }}"
     == "an amendment changed a message's mailbox or key, so 1 had to be withdrawn"

@@ -81,6 +81,14 @@ test "the reaction that was declared first wins, even against an older message" 
   expect pool.send(:worker(2)) == fired(:run, [:job("parse"), :worker(2)])
 }
 
+test "of two reactions with the same label and mailboxes, the first gives the messages' order" {
+  var pool = Pool.new([run, Reaction { label: :run, mailboxes: [:workers, :jobs] }])
+  expect pool.send(:worker(1)) is none
+  expect pool.send(:job("1")) == fired(:run, [:job("1"), :worker(1)])
+  expect pool.send(:job("2")) is none
+  expect pool.send(:worker(2)) == fired(:run, [:job("2"), :worker(2)])
+}
+
 test "an earlier reaction can starve a later one" {
   var pool = Pool.new([run, dismiss])
   expect pool.send(:stop) is none

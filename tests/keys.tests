@@ -123,3 +123,48 @@ test "a key that's withdrawn and used again goes to the back of the line" {
   expect fire(edit orders, "courier 2") == "ship: payment A2, parcel A3, courier 2"
   expect orders.into_waiting().is_empty()
 }
+
+test "an order whose payment is audited leaves the line, and ships once it has another" {
+  var orders = Orders.with_keys([ship, audit])
+  queue(edit orders, "payment A1, parcel A, payment B, parcel B")
+  expect fire(edit orders, "auditor") == "audit: payment A1, auditor"
+  expect fire(edit orders, "courier 1") == "ship: payment B, parcel B, courier 1"
+  queue(edit orders, "courier 2")
+  expect fire(edit orders, "payment A2") == "ship: payment A2, parcel A, courier 2"
+}
+
+test "with three matched mailboxes, only the messages that would be taken set a key's turn" {
+  var orders = Orders.with_keys([
+    Rule {
+      label: "bill",
+      mailboxes: [
+        :matched(:payments),
+        :matched(:parcels),
+        :matched(:invoices),
+        :unmatched(:couriers),
+      ],
+    },
+  ])
+
+  queue(edit orders, "payment A, parcel A, invoice B, parcel B, payment B1, invoice A, payment B2")
+  expect fire(edit orders, "courier 1") == "bill: payment B1, parcel B, invoice B, courier 1"
+  expect fire(edit orders, "courier 2") == "bill: payment A, parcel A, invoice A, courier 2"
+  expect describe(orders.into_waiting()) == "payment B2"
+}
+
+test "a withdrawal reaches an unmatched mailbox, and one that no reaction names" {
+  var orders = Orders.with_keys([ship])
+  queue(edit orders, "note A, courier A, courier 1, payment A")
+  expect describe(orders.withdraw('A')) == "note A, courier A, payment A"
+  queue(edit orders, "payment B")
+  expect fire(edit orders, "parcel B") == "ship: payment B, parcel B, courier 1"
+  expect orders.into_waiting().is_empty()
+}
+
+test "a reaction on one matched mailbox fires for each message with a key, and for no other" {
+  var orders = Orders.with_keys([Rule { label: "bank", mailboxes: [:matched(:payments)] }])
+  queue(edit orders, "payment")
+  expect fire(edit orders, "payment A1") == "bank: payment A1"
+  expect fire(edit orders, "payment A2") == "bank: payment A2"
+  expect describe(orders.into_waiting()) == "payment"
+}

@@ -2,7 +2,7 @@
 // itself.
 import joins { Joins, KeyedReaction, Message }
 
-pub type Inbox = payments | parcels | couriers | cancellations | auditors
+pub type Inbox = payments | parcels | couriers | cancellations | auditors | invoices | notes
 
 // An event is written as in "payment A1". The capital letter, if there is one, is its key.
 pub data Event { words: Text, amount: Int = usual_amount, address: Text = usual_address }
