@@ -2,10 +2,15 @@
 import joins { Joins, KeyedReaction, Marked, Message, Misfiled }
 import random
 import tasks
+import ./timing { must_fire, must_queue, timed }
 
 // Each case takes seconds. A call that searched through the other keys would take hours.
 const time_limit = 120s
 const megabyte = 1 << 20
+
+fn in_megabytes(megabytes: Int) -> tasks.Limits {
+  tasks.Limits { cpu: :total(time_limit), memory: megabytes * megabyte }
+}
 
 data Letter { to: Int, key: Int? }
 
@@ -17,24 +22,25 @@ Letter is Message {
 type Post = Joins<Int, Letter>
 type Rule = KeyedReaction<Int, Int>
 
-fn payment(key: Int) -> Letter { Letter { to: 0, key } }
-fn parcel(key: Int) -> Letter { Letter { to: 1, key } }
-fn cancellation(key: Int) -> Letter { Letter { to: 2, key } }
+// Mailboxes and labels are Ints, since some cases need a great many. These are the order system's.
+const payments = 0
+const parcels = 1
+const cancellations = 2
+const couriers = 3
+const first_spare = 10  // This mailbox and all above it are free for any use.
 
-const courier = Letter { to: 3, key: none }
-const ship = Rule { label: 0, mailboxes: [:matched(0), :matched(1), :unmatched(3)] }
-const refund = Rule { label: 1, mailboxes: [:matched(0), :matched(2)] }
+fn payment(key: Int) -> Letter { Letter { to: payments, key } }
+fn parcel(key: Int) -> Letter { Letter { to: parcels, key } }
+fn cancellation(key: Int) -> Letter { Letter { to: cancellations, key } }
 
-fn must_queue(edit post: Post, letters: [Letter]) {
-  for letter in letters {
-    if post.send(letter) is not none { panic("a letter to {letter.to} fired a reaction too soon") }
-  }
+const courier = Letter { to: couriers, key: none }
+
+const ship = Rule {
+  label: 0,
+  mailboxes: [:matched(payments), :matched(parcels), :unmatched(couriers)],
 }
 
-fn must_fire(edit post: Post, letter: Letter, expected: [Letter]) {
-  firing = post.send(letter) else panic("a letter to {letter.to} fired nothing")
-  if firing.messages != expected { panic("a letter to {letter.to} consumed the wrong messages") }
-}
+const refund = Rule { label: 1, mailboxes: [:matched(payments), :matched(cancellations)] }
 
 fn must_ship(edit post: Post, key: Int) {
   must_fire(edit post, courier, [payment(key), parcel(key), courier])
@@ -74,12 +80,19 @@ fn refunds_reorder_the_line() {
 fn refunds_beside_many_reactions() {
   others = List.filled_by(40_000, n => Rule {
     label: 2,
-    mailboxes: [:matched(if n % 2 == 0 { 0 } else { 1 }), :matched(10 + n), :unmatched(3)],
+    mailboxes: [
+      :matched(if n % 2 == 0 { payments } else { parcels }),
+      :matched(first_spare + n),
+      :unmatched(couriers),
+    ],
   })
 
   var post = Post.with_keys([refund].list() + others)
   must_queue(edit post, [parcel(7)])
-  for n in 1..40_000 by 2 { must_queue(edit post, [Letter { to: 10 + n, key: 7 }]) }
+  for n in 1..40_000 by 2 {
+    must_queue(edit post, [Letter { to: first_spare + n, key: 7 }])
+  }
+
   for _ in 0..1_000_000 { must_queue(edit post, [payment(7)]) }
   for _ in 0..1_000_000 {
     must_fire(edit post, cancellation(7), [payment(7), cancellation(7)])
@@ -118,11 +131,15 @@ fn withdrawn_behind_one_that_stays() {
 
 // These keys leave by firings, and each has a mailbox of its own that it's withdrawn from.
 fn fired_behind_one_that_stays() {
-  give_up = Rule { label: 1, mailboxes: [:matched(0), :unmatched(2), :matched(1)] }
+  give_up = Rule {
+    label: 1,
+    mailboxes: [:matched(payments), :unmatched(cancellations), :matched(parcels)],
+  }
+
   var post = Post.with_keys([ship, give_up])
-  must_queue(edit post, [payment(-1), Letter { to: 1, key: none }])
+  must_queue(edit post, [payment(-1), Letter { to: parcels, key: none }])
   for key in 0..1_000_000 {
-    note = Letter { to: 10 + key, key }
+    note = Letter { to: first_spare + key, key }
     must_queue(edit post, [note])
     must_withdraw(edit post, key, [note])
     must_queue(edit post, [payment(key), parcel(key)])
@@ -174,25 +191,22 @@ Addressed is Message {
 fn redirected_newest_first() {
   var post = Joins<Int, Addressed>.with_keys([ship])
   for key in 0..500_000 {
-    for letter in [payment(key), parcel(key)] {
-      if post.send(Addressed { letter }) is not none { panic("{key} shipped with no courier") }
-    }
+    must_queue(edit post, [Addressed { letter: payment(key) }, Addressed { letter: parcel(key) }])
   }
 
   for key in reverse 0..500_000 {
-    amended = post.amend(parcel(key).to, key, (edit found) => { found.address = "York" })
+    amended = post.amend(parcels, key, (edit found) => { found.address = "York" })
     if amended != 1 { panic("redirecting {key} amended {amended}") }
   }
 
   for key in 0..500_000 {
-    firing = post.send(Addressed { letter: courier }) else panic("a courier fired nothing")
     expected = [
       Addressed { letter: payment(key) },
       Addressed { letter: parcel(key), address: "York" },
       Addressed { letter: courier },
     ]
 
-    if firing.messages != expected { panic("{key} lost its turn, or its new address") }
+    must_fire(edit post, Addressed { letter: courier }, expected)
   }
 }
 
@@ -212,7 +226,7 @@ fn misfile_half(edit post: Post, to: Int, key: Int) -> Size {
 fn misfiled_from_one_key() {
   var post = Post.with_keys([ship])
   for _ in 0..1_000_000 { must_queue(edit post, [parcel(7)]) }
-  if misfile_half(edit post, 1, 7) != 500_000 { panic("the wrong parcels were handed back") }
+  if misfile_half(edit post, parcels, 7) != 500_000 { panic("the wrong parcels were handed back") }
   must_withdraw(edit post, 7, List.filled(500_000, parcel(7)))
 }
 
@@ -221,7 +235,7 @@ fn misfiled_behind_one_that_stays() {
   var post = Post.with_keys([ship])
   must_queue(edit post, [payment(-1), parcel(-1)])
   for key in 0..1_000_000 {
-    letters = [payment(key), parcel(key), Letter { to: 10 + key, key }]
+    letters = [payment(key), parcel(key), Letter { to: first_spare + key, key }]
     must_queue(edit post, letters)
     for letter in letters {
       if misfile_half(edit post, letter.to, key) != 1 { panic("{key} wasn't handed back") }
@@ -263,35 +277,34 @@ fn pass_through(width: Size, exit: Exit, has_lines: Bool) {
 fn same_room_whatever_came_before() {
   for has_lines in [false, true] {
     for exit in Exit.all {
-      timed("4,000 keys leave {exit}, lines {has_lines}, in 2 MB", 2, () => {
+      timed("4,000 keys leave {exit}, lines {has_lines}, in 2 MB", in_megabytes(2), () => {
         for width in [1, 2, 4, 5, 9, 20, 65, 150] { pass_through(Size(width), exit, has_lines) }
       })
     }
   }
 }
 
-fn timed<E: Copy>(name: Str, megabytes: Int, run: concurrent fn() fails E)
-    fails E | tasks.StopReport {
-  start = Clock.monotonic()
-  tasks.isolated(
-    limits: tasks.Limits { cpu: :total(time_limit), memory: megabytes * megabyte },
-    run,
-  )
-  Console.print("{name}: {(Clock.monotonic() - start).ms()} ms")
-}
-
 fn main() {
-  timed("10 million keys withdrawn, in 1 MB", 1, withdrawn_behind_one_that_stays)
-  timed("1 million keys fired, in 1 MB", 1, fired_behind_one_that_stays)
-  timed("50 rushes of 20,000 keys, in the 30 MB that one needs", 30, rushes)
-  timed("20,000 left by 500 mailboxes, in 30 MB", 30, () => left_over_from_firings(500, 20_000))
-  timed("200,000 left by 20 mailboxes, in 130 MB", 130, () => left_over_from_firings(20, 200_000))
-  timed("500,000 orders shipped, among a million other keys", 3000, crowded)
-  timed("350,000 orders moved in line by refunds", 3000, refunds_reorder_the_line)
-  timed("1 million refunds, beside 40,000 reactions", 3000, refunds_beside_many_reactions)
-  timed("3 keys in 200,000 matched mailboxes", 3000, wide_reaction)
-  timed("500,000 orders redirected and shipped", 3000, redirected_newest_first)
-  timed("1 million parcels with one key amended, and half misfiled", 3000, misfiled_from_one_key)
-  timed("1 million keys misfiled, in 1 MB", 1, misfiled_behind_one_that_stays)
+  roomy = in_megabytes(3000)
+  timed("10 million keys withdrawn, in 1 MB", in_megabytes(1), withdrawn_behind_one_that_stays)
+  timed("1 million keys fired, in 1 MB", in_megabytes(1), fired_behind_one_that_stays)
+  timed("50 rushes of 20,000 keys, in the 30 MB that one needs", in_megabytes(30), rushes)
+  timed(
+    "20,000 left by 500 mailboxes, in 30 MB",
+    in_megabytes(30),
+    () => left_over_from_firings(500, 20_000),
+  )
+  timed(
+    "200,000 left by 20 mailboxes, in 130 MB",
+    in_megabytes(130),
+    () => left_over_from_firings(20, 200_000),
+  )
+  timed("500,000 orders shipped, among a million other keys", roomy, crowded)
+  timed("350,000 orders moved in line by refunds", roomy, refunds_reorder_the_line)
+  timed("1 million refunds, beside 40,000 reactions", roomy, refunds_beside_many_reactions)
+  timed("3 keys in 200,000 matched mailboxes", roomy, wide_reaction)
+  timed("500,000 orders redirected and shipped", roomy, redirected_newest_first)
+  timed("1 million parcels with one key amended, and half misfiled", roomy, misfiled_from_one_key)
+  timed("1 million keys misfiled, in 1 MB", in_megabytes(1), misfiled_behind_one_that_stays)
   same_room_whatever_came_before()
 }

@@ -2,11 +2,12 @@
 import joins { Joins, Message, Reaction }
 import random
 import tasks
+import ./timing { must_fire, must_queue, timed }
 
 // Each case takes about a second at most. A send that went through every reaction, or a firing that
 // shifted a whole queue, would take many minutes, so a case is stopped once it has used this much
 // CPU time.
-const time_limit = 30s
+const limits = tasks.Limits { cpu: :total(30s) }
 
 data Letter { to: Int, serial: Int }
 
@@ -20,25 +21,16 @@ fn pair(first: Int) -> Reaction<Int, Int> {
   Reaction { label: first, mailboxes: [first, first + 1] }
 }
 
-fn must_queue(edit post: Post, letter: Letter) {
-  if post.send(letter) is not none { panic("{letter} fired a reaction too soon") }
-}
-
-fn must_fire(edit post: Post, letter: Letter, expected: [Letter]) {
-  firing = post.send(letter) else panic("{letter} fired nothing")
-  if firing.messages != expected { panic("{letter} consumed the wrong messages") }
-}
-
 fn fire_pair(edit post: Post, to: Int, serial: Int) {
   first = Letter { to, serial }
   last = Letter { to: to + 1, serial }
-  must_queue(edit post, first)
+  must_queue(edit post, [first])
   must_fire(edit post, last, [first, last])
 }
 
 fn deep_queue() {
   var post = Post.new([pair(0)])
-  for serial in 0..2_000_000 { must_queue(edit post, Letter { to: 0, serial }) }
+  for serial in 0..2_000_000 { must_queue(edit post, [Letter { to: 0, serial }]) }
   for serial in 0..2_000_000 {
     last = Letter { to: 1, serial }
     must_fire(edit post, last, [Letter { to: 0, serial }, last])
@@ -81,7 +73,7 @@ fn wide_reactions() {
   var post = Post.new(reactions)
   for serial, order in Order.all {
     arrivals = mailboxes_in(order, edit rng)
-    for to in arrivals[..width - 1] { must_queue(edit post, Letter { to, serial }) }
+    for to in arrivals[..width - 1] { must_queue(edit post, [Letter { to, serial }]) }
     expected = reactions[0].mailboxes.map(to => Letter { to, serial })
     must_fire(edit post, Letter { to: arrivals[width - 1], serial }, expected)
   }
@@ -93,7 +85,7 @@ fn busy_beside_wide() {
   shared_mailbox = width - 1
   wide = Reaction<Int, Int> { label: 0, mailboxes: List.filled_by(width, n => n) }
   var post = Post.new([wide, pair(shared_mailbox)])
-  for to in reverse 0..late { must_queue(edit post, Letter { to, serial: 0 }) }
+  for to in reverse 0..late { must_queue(edit post, [Letter { to, serial: 0 }]) }
   for serial in 0..1_000_000 { fire_pair(edit post, shared_mailbox, serial) }
 }
 
@@ -101,7 +93,7 @@ fn busy_beside_wide() {
 fn starved_wide() {
   mailboxes = [-4, -2].list() + List.filled_by(width, n => n)
   var post = Post.new([Reaction { label: 0, mailboxes }, pair(-4), pair(-2)])
-  for to in 0..width { must_queue(edit post, Letter { to, serial: 0 }) }
+  for to in 0..width { must_queue(edit post, [Letter { to, serial: 0 }]) }
   for serial in 0..1_000_000 {
     fire_pair(edit post, if serial % 2 == 0 { -4 } else { -2 }, serial)
   }
@@ -110,7 +102,7 @@ fn starved_wide() {
 fn many_leftovers() {
   var post = Post.new([])
   for serial in 0..2_000_000 {
-    must_queue(edit post, Letter { to: serial % 200_000, serial })
+    must_queue(edit post, [Letter { to: serial % 200_000, serial }])
   }
 
   // A stable sort, so this shows each mailbox's order, whichever mailbox came first.
@@ -120,17 +112,11 @@ fn many_leftovers() {
   if leftovers != expected { panic("the wrong messages were left over") }
 }
 
-fn timed<E: Copy>(name: Str, run: concurrent fn() fails E) fails E | tasks.StopReport {
-  start = Clock.monotonic()
-  tasks.isolated(limits: tasks.Limits { cpu: :total(time_limit) }, run)
-  Console.print("{name}: {(Clock.monotonic() - start).ms()} ms")
-}
-
 fn main() {
-  timed("4 million sends, with 2 million waiting at once", deep_queue)
-  timed("4 million sends, among 200,000 reactions", many_reactions)
-  timed("6 reactions on 200,000 mailboxes, filled in 6 orders", wide_reactions)
-  timed("2 million sends, beside a wide reaction that's nearly full", busy_beside_wide)
-  timed("2 million sends, beside a wide reaction that's starved", starved_wide)
-  timed("2 million left over, in 200,000 mailboxes", many_leftovers)
+  timed("4 million sends, with 2 million waiting at once", limits, deep_queue)
+  timed("4 million sends, among 200,000 reactions", limits, many_reactions)
+  timed("6 reactions on 200,000 mailboxes, filled in 6 orders", limits, wide_reactions)
+  timed("2 million sends, beside a wide reaction that's nearly full", limits, busy_beside_wide)
+  timed("2 million sends, beside a wide reaction that's starved", limits, starved_wide)
+  timed("2 million left over, in 200,000 mailboxes", limits, many_leftovers)
 }
