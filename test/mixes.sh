@@ -126,39 +126,52 @@ fn main() {
   ])
 
   for event in [payment(first), parcel(second), courier(), parcel(first), courier()] {
-    Console.print("{orders.send(event)?.messages.size else 0}")
+    Console.print("a send fires with {orders.send(event)?.messages.size else 0} messages")
   }
 
-  Console.print("{orders.amend(parcels, second, change)} {orders.amend(parcels, first, change)}")
-  Console.print("{orders.waiting_count(payments)} {orders.waiting(couriers).size}")
-  Console.print("{orders.waiting_count_with_key(parcels, first)}")
-  Console.print("{orders.waiting_with_key(parcels, second).size}")
-  Console.print("{orders.withdraw(second).size}")
-  Console.print("{orders.into_waiting().size}")
+  Console.print("{orders.amend(parcels, second, change)} amended for the second order")
+  Console.print("{orders.amend(parcels, first, change)} amended for the first order")
+  Console.print("{orders.waiting_count(payments)} waiting in payments")
+  Console.print("{orders.waiting(couriers).size} waiting in couriers")
+  Console.print("{orders.waiting_count_with_key(parcels, first)} in parcels for the first order")
+  Console.print("{orders.waiting_with_key(parcels, second).size} in parcels for the second order")
+  Console.print("{orders.withdraw(second).size} withdrawn for the second order")
+  Console.print("{orders.into_waiting().size} left at the end")
 
   var unmatched = Joins<Label, Event>.new([Reaction { label, mailboxes: [parcels] }])
-  Console.print("{unmatched.send(parcel(first))?.messages.size else 0}")
+  Console.print("unmatched, a send fires with {unmatched.send(parcel(first))?.messages.size else 0}")
 }
 END
 }
+
+# The fourth send ships the first order. That leaves the second's parcel, and then another courier.
+expected='a send fires with 0 messages
+a send fires with 0 messages
+a send fires with 0 messages
+a send fires with 3 messages
+a send fires with 0 messages
+1 amended for the second order
+0 amended for the first order
+0 waiting in payments
+1 waiting in couriers
+0 in parcels for the first order
+1 in parcels for the second order
+1 withdrawn for the second order
+1 left at the end
+unmatched, a send fires with 1'
 
 fail_mix() {
   printf '%s\n' "$(program)" "mix $mix $1" >&2
   exit 1
 }
 
-package=$PWD
-project=$(mktemp -d)
-trap 'rm -rf "$project"' EXIT
-cd "$project"
-
-stet new . tool empty
-stet add "$package" local/joins
+. test/user_project.sh
+enter_new_project
 
 for mix in ${*:-$(seq 0 12)}; do
   program > src/main.stet
   stet release || fail_mix "can't be released"
-  [ "$(out/main | tr -d ' \n')" = 00030100101111 ] || fail_mix "gives the wrong answers"
+  [ "$(out/main)" = "$expected" ] || fail_mix "gives the wrong answers"
 
   # A proof that's searched for again may be missed for some mix that isn't tried here.
   if [ -z "$claim" ] && stet prove -v 2>&1 | grep '^deps/local.joins/.*proved'; then

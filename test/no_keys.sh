@@ -3,13 +3,9 @@
 # its own. It lists every field and case that it could then, and asks for a proof that nothing panics.
 set -eu
 
-package=$PWD
-project=$(mktemp -d)
-trap 'rm -rf "$project"' EXIT
-cd "$project"
+. test/user_project.sh
+enter_new_project
 
-stet new . tool empty
-stet add "$package" local/joins
 cat > src/main.stet <<'END'
 must not panic
 

@@ -3,13 +3,8 @@
 # has to print what the comments on its Console.print lines show, and the last has to be proved.
 set -eu
 
-package=$PWD
-project=$(mktemp -d)
-trap 'rm -rf "$project"' EXIT
-cd "$project"
-
-stet new . tool empty
-stet add "$package" local/joins
+. test/user_project.sh
+enter_new_project
 
 for number in 1 2 3; do
   awk -v wanted="$number" '

@@ -3,16 +3,12 @@
 # what's released gives the right answers.
 set -eu
 
-package=$PWD
-projects=$(mktemp -d)
-trap 'rm -rf "$projects"' EXIT
+. test/user_project.sh
 status=0
 
 # Takes a description, the program, and what it should print.
 expect_release() {
-  cd "$(mktemp -d "$projects/userXXXXXX")"
-  stet new . tool empty > /dev/null
-  stet add "$package" local/joins > /dev/null
+  enter_new_project
   printf '%s\n\n' 'import local/joins { Joins, KeyedReaction, Message }' "$2" > src/main.stet
 
   if ! report=$(stet release 2>&1); then
