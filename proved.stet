@@ -1,4 +1,6 @@
-// Laws about a whole run. They don't mention the tie rule, only the harm that must never happen.
+// Laws about the harm that must never happen, which don't mention the tie rule. The first are about
+// a whole run, and the last three about single calls.
+//
 // This file has no "pub module" line, so the package's users can't import it.
 import ./joins {
   BadReaction, Joins, KeyedReaction, Message, Misfiled, Reaction, addressed_to, takes_oldest,
@@ -255,6 +257,8 @@ spec fn keyed<M: Message>(messages: [M], key: M.MatchKey?) -> [M] {
 spec fn of_kind<M: Message>(messages: [M], mailbox: M.Mailbox, key: M.MatchKey?) -> [M] {
   keyed(addressed_to(messages, mailbox), key)
 }
+
+// The remaining laws are about single calls: looking, amending, and what a send examines.
 
 // Looks into a mailbox in each of the ways that a user can.
 pub fn look_into<Label: Copy + Owned, M: Message + Copy>(

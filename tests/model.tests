@@ -1,4 +1,4 @@
-// Compares the package with a slow model that's written from the spec's and the ticket's words.
+// Compares the package with a slow model that's written from the rules in SPEC.md and NOTES.md.
 import joins { Firing, Joins, KeyedReaction, Marked, Message, Misfiled, Reaction }
 import random
 
