@@ -1,11 +1,24 @@
 # joins
 
-A Stet package for work that can start only when several things have all arrived. You declare typed
-mailboxes, and reactions that each wait on some of them. Sending a message either queues it, or fires
-a reaction and returns its label with the oldest message from each of its mailboxes. Messages can
-also be matched by a key, so that a parcel only meets its own order's payment.
+This is a Stet package for work that can start only when several things have all arrived. An order
+system can use it to match payments with packed parcels, and a build tool to pair jobs with free
+workers.
 
-Add it with `stet add PATH/TO/THIS/FOLDER local/joins`.
+You declare *mailboxes* for your messages, and *reactions* that each wait on some of them. Sending a
+message either queues it, or *fires* a reaction. A firing takes the oldest message from each of the
+reaction's mailboxes, and returns them with its label, for you to act on. Messages can also be
+matched by a key, so that a parcel only meets its own order's payment.
+
+## Getting started
+Make a program in an empty folder, and add the package to it:
+
+```sh
+stet new . tool empty
+stet add PATH/TO/THIS/FOLDER local/joins
+```
+
+Put this in src/main.stet, and run it with `stet run`. It prints `ship: boots, paid $80`. The later
+examples run in the same way, and their comments show what they print.
 
 ```stet
 import local/joins { Joins, Message, Reaction }
@@ -36,7 +49,8 @@ fn main() {
 }
 ```
 
-demo/main.stet is a build tool with two reactions that compete for workers.
+For two reactions that compete for workers, see the build tool in demo/main.stet. You can run it from
+this folder with `stet run demo/main.stet`.
 
 ## Matching by key
 Give your messages a `match_key`, of any type that can be a Map's key, and mark each of a reaction's
@@ -149,17 +163,17 @@ fn main() {
 ## Calls
 | Call | What it does |
 |-|-|
-| `Joins<Label, M>.new(reactions)` | Starts with every mailbox empty. It fails with a `BadReaction` if a reaction names no mailbox, or names one twice. |
-| `Joins<Label, M>.with_keys(reactions)` | The same, for a list of `KeyedReaction`. With `new`, every mailbox is unmatched. |
-| `send(message)` | Returns none if the message was queued, or else a `Firing` with a `label` and `messages`, which are in the order that the reaction names their mailboxes. |
-| `withdraw(key)` | Returns all of a key's waiting messages, from every mailbox, in the order that they were sent. Nothing fires, and the key can be used again. |
-| `amend(mailbox, key, change)` | Makes the change once to each of the key's messages that are waiting there, oldest first, and returns how many that was. They keep their places, and nothing fires. It fails with a `Misfiled` if the change gives one another mailbox or key. |
-| `waiting_count(mailbox)` | Says how many messages are waiting there. |
-| `waiting(mailbox)` | Returns copies of them, oldest first. |
-| `waiting_count_with_key(mailbox, key)`, `waiting_with_key(mailbox, key)` | The same, for one key's messages. |
-| `into_waiting()` | Ends the `Joins`, and returns every message that's still waiting. |
+| `Joins<Label, M>.new(reactions)` | It starts with every mailbox empty. It fails with a `BadReaction` if a reaction names no mailbox, or names one twice. |
+| `Joins<Label, M>.with_keys(reactions)` | It does the same for a list of `KeyedReaction`. With `new`, every mailbox is unmatched. |
+| `send(message)` | It returns none if the message was queued, or else a `Firing` with a `label` and `messages`, which are in the order that the reaction names their mailboxes. |
+| `withdraw(key)` | It returns all of a key's waiting messages, from every mailbox, in the order that they were sent. Nothing fires, and the key can be used again. |
+| `amend(mailbox, key, change)` | It makes the change once to each of the key's messages that are waiting there, oldest first, and returns how many that was. They keep their places, and nothing fires. It fails with a `Misfiled` if the change gives one another mailbox or key. |
+| `waiting_count(mailbox)` | It says how many messages are waiting there. |
+| `waiting(mailbox)` | It returns copies of them, oldest first. |
+| `waiting_count_with_key(mailbox, key)`, `waiting_with_key(mailbox, key)` | They do the same for one key's messages. |
+| `into_waiting()` | It ends the `Joins`, and returns every message that's still waiting. |
 
-## Good to know
+## What every user should know
 - **Of the reactions that could fire, the first in the list wins.** It can starve the others. A
   reaction never fires if an earlier one matches nothing, and waits on just some or all of its
   mailboxes. So put `[:jobs, :workers, :licenses]` before `[:jobs, :workers]`.
@@ -169,25 +183,57 @@ fn main() {
   twice. To end one that's in a field, put another in its place, as in
   `replace(edit @joins, fresh).into_waiting()`.
 - **Tasks can share one** through a port, as tests/sharing.tests does.
-- **Without keys, a send's cost doesn't depend on how many messages are waiting,** apart from a
-  queue's occasional growth. Filling a reaction takes time in proportion to its mailboxes, in any
-  order. At worst, as when other reactions keep emptying them, a send goes through all the mailboxes
-  of each reaction that names its own. A send took about 23 ns with one reaction, and 90 ns among
-  200,000 unrelated ones (test/scale.stet).
-- **With keys, no call on one key searches through the others.** Its cost grows with the logarithm of
-  what's waiting, apart from a table's occasional growth or shrinking. A call took under a microsecond
-  among a million other keys (test/keyed_scale.stet). When a firing takes a message that other
-  reactions were counting on, the key also moves back in line for each of those.
-- **Reactions that match the same mailboxes multiply both time and memory.** A complete key stands in
-  a line for each reaction that it's complete for, and each place costs time and room for each of
-  that reaction's matched mailboxes. So the cost grows as complete keys times such reactions. 100,000
-  complete orders took 80 MB, and 0.2 s to queue and ship, with one shipping reaction. With one for
-  each of 10 depots they took 220 MB and 0.6 s, and for 100 depots 1.5 GB and 5 to 7 s
-  (slow/depots.stet). If any depot will do, use one reaction, and have the courier name its depot.
-- **Memory follows what's waiting.** Nothing is kept for a key that has gone, a key gives back its
-  room for mailboxes and lines that it has left, and the tables shrink after a rush. But a key keeps
-  room for the most messages that it has had in a mailbox, at about 8 bytes each, until it has none
-  there. A mailbox keeps the room that messages with no key once needed.
+- **Many reactions that match the same mailboxes are costly,** in both time and memory. "Time and
+  memory", below, has the figures, and a way around it.
+
+## What's proved
+These rules hold whichever types you use, unless a line says otherwise. The proofs assume that your
+`mailbox` and `match_key` methods and your change to a message return, and that Stet's own collections
+are right.
+
+- No message is lost or used twice by sends and withdrawals. After any series of them, those calls and
+  `into_waiting` together give back each message once, even if it can't be copied. None overtakes an
+  older one with the same mailbox and key. If the `Joins` came from `new` and nothing is withdrawn,
+  none overtakes any older one in its mailbox (proved.stet).
+- No send is refused, and no call listed under Calls panics or hangs, unless memory runs out. With
+  keys, a send may also panic after 2^63 sends, or with 2^48 messages in one mailbox (proved.stet).
+- A send fires exactly when some reaction can, and fires the first such reaction. It takes the oldest
+  message from each of that reaction's unmatched mailboxes, and nothing from one that it doesn't name.
+- The messages that it takes from matched mailboxes all have the same key, and each is that key's
+  oldest there. Of the complete keys, it's the one whose newest such message was sent earliest.
+- When a call returns, no reaction could fire, for any key.
+- `withdraw` returns just the key's messages, in the order that they were sent, and leaves the others
+  in their order.
+- `amend` changes only that key's messages in that mailbox. All the others stay as they were, and in
+  their order. If the key has none there, it returns 0 and changes nothing.
+- When `amend` succeeds, it returns how many of the key's messages were waiting there. The key keeps
+  its places in the mailbox and in the order of sending, and every complete key keeps its turn.
+- When `amend` fails, it hands back as many messages as have left the mailbox, and each has another
+  mailbox or key.
+- Every message waits in, and is taken from, the mailbox that its `mailbox` method gives. It's up to
+  you that this method gives each case its own mailbox.
+- A send checks only the reactions that name its mailbox to see if they can fire. That it doesn't even
+  look up any other is proved just for `Int` mailboxes, keys and labels (proved.stet). A firing may
+  still move a key back in line for another reaction.
+- `new` and `with_keys` refuse a list exactly when one of its reactions names no mailbox, or names one
+  twice. They report the first such reaction, and which of the two is wrong with it. `with_keys`
+  matches just the mailboxes that are marked `:matched`.
+- `waiting`, `waiting_count` and their forms for one key report just what's waiting.
+- `into_waiting` returns just what's waiting, once each, grouped by mailbox and oldest first.
+
+## What's only tested
+- No message is lost or used twice in a series of calls that has amendments too. The tests compare
+  such series with a slow model (tests/model.tests).
+- After `amend` succeeds, each of the key's places holds the same message as before, changed just
+  once. When it fails, the messages that it hands back are the changed ones, and the key's others keep
+  their places (tests/amending.tests and the model).
+- Tasks can share a `Joins` through a port (tests/sharing.tests).
+- The failures say in words what went wrong (reactions.tests and tests/amending.tests).
+- Time and memory grow as "Time and memory" says (test/scale.stet and test/keyed_scale.stet).
+- The compiler refuses a program that copies a `Joins`, or uses one that has ended (test/misuse.sh).
+- A program from before there were keys still builds (test/no_keys.sh), and programs with many mixes
+  of types can be released (test/releases.sh and test/mixes.sh).
+- The examples above run as shown, in a project of their own (test/readme.sh).
 
 ## Releasing your program
 **A program that asks for no proof can be released, whatever its types** of message, key, mailbox and
@@ -208,47 +254,23 @@ claim` don't change that. There are two ways that the package can still stop a r
   sends. Write `must only panic explicitly` instead. With no keys it can be proved, by the same kind of
   search.
 
-## What's proved
-These rules hold whichever types you use, unless a line says otherwise. The proofs assume that your
-`mailbox` and `match_key` methods and your change to a message return, and that Stet's own collections
-are right.
-
-- No message is lost or used twice by sends and withdrawals. After any series of them, those calls and
-  `into_waiting` together give back each message once, even if it can't be copied. None overtakes an
-  older one with the same mailbox and key. If the `Joins` came from `new` and nothing is withdrawn,
-  none overtakes any older one in its mailbox (proved.stet). For a series that has amendments too,
-  this is only tested.
-- No send is refused, and no call listed under Calls panics or hangs, unless memory runs out. With
-  keys, a send may also panic after 2^63 sends, or with 2^48 messages in one mailbox (proved.stet).
-- A send fires exactly when some reaction can, and fires the first such reaction. It takes the oldest
-  message from each of that reaction's unmatched mailboxes, and nothing from one that it doesn't name.
-- The messages that it takes from matched mailboxes all have the same key, and each is that key's
-  oldest there. Of the complete keys, it's the one whose newest such message was sent earliest.
-- When a call returns, no reaction could fire, for any key.
-- `withdraw` returns just the key's messages, in the order that they were sent, and leaves the others
-  in their order.
-- `amend` changes only that key's messages in that mailbox. All the others stay as they were, and in
-  their order. If the key has none there, it returns 0 and changes nothing.
-- When `amend` succeeds, it returns how many of the key's messages were waiting there. The key keeps
-  its places in the mailbox and in the order of sending, and every complete key keeps its turn. That
-  each of those places still holds the same message, changed just once, is only tested.
-- When `amend` fails, it hands back as many messages as have left the mailbox, and each has another
-  mailbox or key. That those are the changed ones, and that the key's others keep their places, is
-  only tested.
-- Every message waits in, and is taken from, the mailbox that its `mailbox` method gives. It's up to
-  you that this method gives each case its own mailbox.
-- A send checks only the reactions that name its mailbox to see if they can fire. That it doesn't even
-  look up any other is proved just for `Int` mailboxes, keys and labels (proved.stet). A firing may
-  still move a key back in line for another reaction.
-- `new` and `with_keys` refuse a list exactly when one of its reactions names no mailbox, or names one
-  twice. They report the first such reaction, and which of the two is wrong with it. `with_keys`
-  matches just the mailboxes that are marked `:matched`.
-- `waiting`, `waiting_count` and their forms for one key report just what's waiting.
-- `into_waiting` returns just what's waiting, once each, grouped by mailbox and oldest first.
-
-Sharing among tasks, the wording of the failures, and the time and memory that calls take are only
-tested, the last in test/scale.stet and test/keyed_scale.stet. The tests also compare the package with
-a slow model (tests/model.tests), run the examples above in a project of their own (test/readme.sh),
-build a program from before there were keys (test/no_keys.sh), release programs with many mixes of
-types (test/releases.sh and test/mixes.sh), and check that copying a `Joins` is refused
-(test/misuse.sh).
+## Time and memory
+- **Without keys, a send's cost doesn't depend on how many messages are waiting,** apart from a
+  queue's occasional growth. Filling a reaction takes time in proportion to its mailboxes, in any
+  order. At worst, as when other reactions keep emptying them, a send goes through all the mailboxes
+  of each reaction that names its own. A send took about 23 ns with one reaction, and 90 ns among
+  200,000 unrelated ones (test/scale.stet).
+- **With keys, no call on one key searches through the others.** Its cost grows with the logarithm of
+  what's waiting, apart from a table's occasional growth or shrinking. A call took under a microsecond
+  among a million other keys (test/keyed_scale.stet). When a firing takes a message that other
+  reactions were counting on, the key also moves back in line for each of those.
+- **Reactions that match the same mailboxes multiply both time and memory.** A complete key stands in
+  a line for each reaction that it's complete for, and each place costs time and room for each of
+  that reaction's matched mailboxes. So the cost grows as complete keys times such reactions. 100,000
+  complete orders took 80 MB, and 0.2 s to queue and ship, with one shipping reaction. With one for
+  each of 10 depots they took 220 MB and 0.6 s, and for 100 depots 1.5 GB and 5 to 7 s
+  (slow/depots.stet). If any depot will do, use one reaction, and have the courier name its depot.
+- **Memory follows what's waiting.** Nothing is kept for a key that has gone, a key gives back its
+  room for mailboxes and lines that it has left, and the tables shrink after a rush. But a key keeps
+  room for the most messages that it has had in a mailbox, at about 8 bytes each, until it has none
+  there. A mailbox keeps the room that messages with no key once needed.
