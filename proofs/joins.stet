@@ -12,7 +12,9 @@
 //   amending.stet     `Joins.amendment`
 //
 // A program that asks for any proof has to prove all this again at its own types, so keep each
-// proof small enough to pass at other types than ours. slow/mixes_with_a_claim.sh tries many.
+// proof small enough to pass at other types than ours. slow/mixes_with_a_claim.sh tries many, and
+// takes the number of a mix. So some steps that look needless are there to keep a search short,
+// since a long one may give up at types that we haven't tried.
 part of joins
 
 // Whether each reaction's line has just its complete keys, each at its proper turn.
@@ -26,6 +28,9 @@ spec fn are_in_step<Label: Owned, M: Message>(
   }
 }
 
+// The same, for one key in one reaction's line. It's `opaque` so that a goal about every key
+// doesn't expand it. Without that, `Joins.arrival` is a long search if the key has ten cases (mix
+// 4).
 spec fn is_in_step<M: Message>(
   matched: Set<M.Mailbox>,
   store: Store<M>,
@@ -64,6 +69,8 @@ spec fn are_watching<Label: Owned, M: Message>(
   }
 }
 
+// Picks one reaction and key out of `are_in_step`. The prover can do that itself, but then
+// `Joins.arrival` is a long search if the key has ten cases (mix 4).
 proof fn one_in_step<Label: Owned, M: Message>(
   table: ReactionTable<Label, M.Mailbox>,
   store: Store<M>,
@@ -75,6 +82,8 @@ proof fn one_in_step<Label: Owned, M: Message>(
   claim is_in_step(table.matched_in(at), store, lines, at, key)
 }
 
+// The reverse, which only repeats the body of `are_in_step`. Without this and `all_await`,
+// `Joins.arrival` or `Joins.withdrawal` is a long search at some users' types (mixes 10 and 13).
 proof fn all_in_step<Label: Owned, M: Message>(
   table: ReactionTable<Label, M.Mailbox>,
   store: Store<M>,

@@ -50,6 +50,9 @@ spec fn awaits_key<Label: Owned, M: Message>(
 
 // The same, for one key in one reaction's line. The key that has arrived isn't yet in any line that
 // matches the mailbox it filled, since it wasn't complete for those.
+//
+// `arrived` can't be an optional, though that would shorten `arrives_for`. The proofs then get
+// stuck if a user's key is itself an optional (mixes 3 and 11).
 spec fn is_in_step_but_for<M: Message>(
   matched: Set<M.Mailbox>,
   store: Store<M>,
@@ -57,7 +60,7 @@ spec fn is_in_step_but_for<M: Message>(
   at: Int,
   key: M.MatchKey,
   filled: M.Mailbox,
-  arrived: M.MatchKey?,
+  arrived: M.MatchKey,
 ) -> Bool {
   if key == arrived and matched.has(filled) {
     lines.turn(at, key) is none
@@ -117,19 +120,24 @@ proof fn Joins.arrives_last(self, sent: M, added: Store<M>, key: M.MatchKey) {
 
 // The same as `arrival`, for one key in one reaction's line.
 proof fn Joins.arrives_for(self, sent: M, added: Store<M>, at: Int, key: M.MatchKey) {
-  spec arrived = if @arrives_alone(sent) { sent.match_key() } else { none }
-
   require @is_joined_by(sent, added), 0 <= at < @declared().size
-
-  claim is_in_step_but_for(@matched_in(at), added, @lines, at, key, sent.mailbox(), arrived)
+  claim if @arrives_alone(sent) and sent.match_key() is some(arrived) {
+    is_in_step_but_for(@matched_in(at), added, @lines, at, key, sent.mailbox(), arrived)
+  } else {
+    is_in_step(@matched_in(at), added, @lines, at, key)
+  }
 
   one_in_step(@reactions, @store, @lines, at, key)
   @oldest_after(sent, added, key)
-  if key != arrived or not @matched_in(at).has(sent.mailbox()) {
+  if not (@arrives_alone(sent)
+      and sent.match_key() == key
+      and @matched_in(at).has(sent.mailbox())) {
     same_step(@matched_in(at), @store, @lines, added, @lines, at, key)
   }
 }
 
+// It only repeats the body of `awaits_key`, so that the prover matches the two in a small goal of
+// their own. It stays for the same reason as `all_in_step` in proofs/joins.stet.
 proof fn all_await<Label: Owned, M: Message>(
   table: ReactionTable<Label, M.Mailbox>,
   store: Store<M>,
