@@ -107,6 +107,7 @@ fn first_ready<Label: Owned, M: Message>(
       if table.declared()[earlier].mailboxes.has(filled) { positions[..done].has(earlier) }
     }
 
+    // An empty line means that no key is complete.
     proof line_shows_keys(table, store, lines, at)
     if not table.matched_at(at).is_empty() and lines.first(at) is none { continue }
     mailboxes = table.reaction_at(at).mailboxes

@@ -49,6 +49,8 @@ proof fn Joins.ahead_in_line(
 
   // Turns come from the store's serials, and `goes_before` compares the same ones.
   @oldest_after(sent, added, key)
+
+  // The same goes for the key behind it.
   @oldest_after(sent, added, other)
 }
 

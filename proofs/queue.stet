@@ -91,6 +91,8 @@ proof fn splits_around<M: Message>(entries: [Entry<Int, M>], at: Int) {
 
   // A filter can be applied to each part separately.
   prove identical(entries, entries[..at] + [entries[at]] + entries[at + 1..])
+
+  // So it can without that entry.
   prove identical(entries.without(at), entries[..at] + entries[at + 1..])
 }
 
@@ -226,10 +228,13 @@ proof fn stays_amended<M: Message>(
   require is_amended(start, mailbox, key, misfiled, before)
   claim is_amended(start, mailbox, key, misfiled, after)
 
+  // Both lists are the same two ends around one message.
   prove identical(before, before[..at] + [before[at]] + before[at + 1..])
 
-  // It has the key both before and after, so the other keys' messages are the same.
+  // That has the key before the change, so it isn't among the other keys' messages.
   skips_key(before[..at], before[at], before[at + 1..], key)
+
+  // Nor is it afterward.
   skips_key(before[..at], changed, before[at + 1..], key)
 }
 

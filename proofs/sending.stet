@@ -98,6 +98,7 @@ proof fn Joins.arrival(self, sent: M, added: Store<M>) {
       @arrives_for(sent, added, at, other)
     }
 
+    // That holds for each key, so it holds for the lines.
     all_await(@reactions, added, @lines, sent.mailbox(), key)
   } else {
     prove every at in 0..@declared().size {
@@ -106,6 +107,7 @@ proof fn Joins.arrival(self, sent: M, added: Store<M>) {
       @arrives_for(sent, added, at, key)
     }
 
+    // Each key is in step, so the lines are.
     all_in_step(@reactions, added, @lines)
   }
 }
@@ -114,6 +116,7 @@ proof fn Joins.arrives_last(self, sent: M, added: Store<M>, key: M.MatchKey) {
   require @is_joined_by(sent, added), @arrives_alone(sent), sent.match_key() == key
   claim is_newest(added, sent.mailbox(), key)
 
+  // Only this key's serials matter.
   @oldest_after(sent, added, key)
   @store.arrives_last(sent, key)
 }

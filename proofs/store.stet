@@ -29,6 +29,7 @@ proof fn Store.serials_are_below(self) {
 proof fn Store.key_is_below(self, mailbox: M.Mailbox, key: M.MatchKey) {
   claim every serial in serials_in(@queues, mailbox, key) { serial < @next_serial }
 
+  // A key's serials are among its queue's.
   if @queues.entries.get(mailbox) is some(queue) { queue.serials_rise(key) }
 }
 
